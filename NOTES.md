@@ -1,0 +1,23 @@
+# Notes
+
+## Open questions
+- **What is "shortest"?** Taken as the fewest keystrokes, where a key with its modifiers held is one
+  and each press of caps lock is one. A way has to leave caps lock off, so that ways can be joined
+  into words. Counting each finger press would sometimes choose another way.
+- **Should a layout that requires ı or İ be refused if it pairs i with I?** The spec says that caps
+  lock follows the layout's own pairs, and a German layout with Turkish letters for names would want
+  that pair. So it compiles, with a warning.
+- **Which keyboards do the schools have?** Taken as the 105-key ISO keyboard, with Shift and AltGr.
+  Any other key name is refused, so that a misspelled key can't make a letter seem typeable.
+- **Is a letter ever more than one Unicode character?** Taken as no, which holds for Turkish.
+
+## Rules that must always hold
+1. Caps lock changes a letter only into its partner in the layout's own pairs, so i never becomes I
+   on a keyboard that pairs it with İ.
+2. A layout that can't type every letter that it requires is refused, and no table is written for it.
+3. No accent sequence is both complete and the beginning of another.
+4. Each way that's printed types that one character, and no way to type it is shorter.
+5. A letter that a pupil types is never lost: it's typed, or it's part of an accent sequence.
+6. The compiled file holds the layout that was written: it decompiles to a source that compiles to
+   the same file, and a damaged file is refused.
+7. A layout has all that its parent has, apart from what it changes.
