@@ -1,0 +1,47 @@
+// What a key carries, and how that is written in a layout's source and in messages.
+import unicode
+
+// An ordinary symbol types its character. A dead one waits for the next key, and its character is
+// the accent as it looks alone, such as ^.
+pub data Symbol { char: Char, is_dead: Bool = false }
+
+pub Symbol is Ordered
+
+const dead_prefix = "dead:"
+
+pub fn Symbol.spelled(self) -> Text {
+  if @is_dead { "{dead_prefix}{spell_char(@char)}" } else { spell_char(@char) }
+}
+
+pub fn spell_symbols(symbols: [Symbol]) -> Text {
+  symbols.map(symbol => symbol.spelled()).join(" ")
+}
+
+pub fn spell_chars(chars: [Char]) -> Text { chars.map(spell_char).join(" ") }
+
+// A character is written as itself if it can be seen by itself, and otherwise as its code.
+pub fn spell_char(char: Char) -> Text {
+  is_visible = unicode.is_printable(char)
+    and not unicode.is_default_ignorable(char)
+    and not unicode.category(char).label.starts_with("M")
+    and char != ' '
+  if is_visible { "{char}" } else { "U+{Int(char).hex(4).upper_ascii()}" }
+}
+
+pub fn parse_symbol(word: Str) -> Symbol? {
+  if word.strip_prefix(dead_prefix) is some(accent) {
+    return Symbol { char: try parse_char(accent), is_dead: true }
+  }
+
+  Symbol { char: try parse_char(word) }
+}
+
+pub fn parse_char(word: Str) -> Char? {
+  if word.char_list() is [char] { return char }
+  if word.strip_prefix("U+") is some(digits) {
+    return Char.of(try u32.of(try digits.parse_digits(16)))
+  }
+
+  // Some editors save ç as a c and a combining cedilla, which looks the same.
+  if unicode.nfc(word).char_list() is [composed] { composed } else { none }
+}
