@@ -1,0 +1,65 @@
+// A layout's letter pairs, which are all that caps lock knows about capitals. Unicode's own case
+// rules are never used, since they would turn a Turkish i into I.
+
+pub data Pair { small: Char, capital: Char }
+
+// A letter is in two pairs, or is paired with itself.
+pub data PairedTwice { letter: Char }
+
+pub spec fn are_paired(pairs: [Pair], one: Char, other: Char) -> Bool {
+  pairs.has(Pair { small: one, capital: other }) or pairs.has(Pair { small: other, capital: one })
+}
+
+pub type Pairs { pub readonly listed: List<Pair>, partners: Map<Char, Char> }
+  claim every pair in @listed {
+    @partners.get(pair.small) == pair.capital and @partners.get(pair.capital) == pair.small
+  }
+  claim every letter, partner in @partners { are_paired(@listed, letter, partner) }
+
+pub fn Pairs.new(listed: [Pair]) -> Pairs {
+  claim if succeeds { result.listed == listed }
+
+  var partners = Map<Char, Char>()
+  for at, pair in listed {
+    invariant every earlier in listed[..at] {
+      partners.get(earlier.small) == earlier.capital
+        and partners.get(earlier.capital) == earlier.small
+    }
+
+    invariant every letter, partner in partners { are_paired(listed, letter, partner) }
+
+    if partners.has(pair.small) { fail PairedTwice { letter: pair.small } }
+    partners[pair.small] = pair.capital
+    if partners.has(pair.capital) { fail PairedTwice { letter: pair.capital } }
+    partners[pair.capital] = pair.small
+  }
+
+  Pairs { listed, partners }
+}
+
+// Returns what caps lock makes of a character.
+pub fn Pairs.swapped(self, char: Char) -> Char {
+  // Each letter of a pair becomes the other.
+  claim every pair in @listed {
+    (if char == pair.small { result == pair.capital })
+      and (if char == pair.capital { result == pair.small })
+  }
+
+  // Nothing becomes a letter that it isn't paired with.
+  claim result == char or are_paired(@listed, char, result)
+
+  @partners.get(char) else char
+}
+
+// Whatever else a Turkish layout pairs, caps lock never adds a dot to an i or takes one away.
+pub proof fn dots_are_kept(pairs: Pairs, char: Char) {
+  require are_paired(pairs.listed, 'i', 'İ'), are_paired(pairs.listed, 'ı', 'I')
+
+  claim (char is 'i' | 'İ') == (pairs.swapped(char) is 'i' | 'İ')
+  claim (char is 'ı' | 'I') == (pairs.swapped(char) is 'ı' | 'I')
+}
+
+// Two different letters never look the same under caps lock.
+pub proof fn letters_stay_apart(pairs: Pairs, one: Char, other: Char) {
+  claim if one != other { pairs.swapped(one) != pairs.swapped(other) }
+}
