@@ -1,0 +1,108 @@
+// A layout's accent sequences, in which no sequence is the beginning of another.
+import ./symbols { Symbol }
+
+// A dead key, and one or more symbols after it.
+pub type Symbols = List<Symbol> where it.size >= 2 and it[0].is_dead
+
+pub data Sequence { symbols: Symbols, char: Char }
+
+// `complete` is a whole sequence, and is also how `longer` begins. The two may be the same.
+pub data Ambiguous { complete: List<Symbol>, longer: List<Symbol> }
+
+pub spec fn is_unambiguous(sequences: [Sequence]) -> Bool {
+  every i in 0..sequences.size {
+    every j in 0..sequences.size {
+      if i != j { not sequences[j].symbols.starts_with(sequences[i].symbols) }
+    }
+  }
+}
+
+spec fn is_in_order(sequences: [Sequence]) -> Bool {
+  every i in 0..sequences.size {
+    every j in i..sequences.size { sequences[i].symbols <= sequences[j].symbols }
+  }
+}
+
+// The sequences are sorted, so that those with the same beginning are next to each other.
+pub type Accents { pub readonly sequences: List<Sequence> }
+  claim is_unambiguous(@sequences)
+  claim is_in_order(@sequences)
+
+pub fn Accents.new(listed: [Sequence]) -> Accents {
+  claim if succeeds { is_permutation(result.sequences, listed) }
+  claim succeeds == is_unambiguous(listed)
+
+  var sequences = copy listed
+  sequences.sort_with((one, other) => one.symbols < other.symbols)
+  prove is_in_order(sequences)
+  proof order_is_irrelevant(sequences, listed)
+  for at in 1..sequences.size {
+    invariant every i in 1..min(at, sequences.size) {
+      not sequences[i].symbols.starts_with(sequences[i - 1].symbols)
+    }
+
+    (complete, longer) = (sequences[at - 1].symbols, sequences[at].symbols)
+    if longer.starts_with(complete) { fail Ambiguous { complete, longer } }
+  }
+
+  proof neighbors_are_enough(sequences)
+  Accents { sequences }
+}
+
+proof fn order_is_irrelevant(one: [Sequence], other: [Sequence]) {
+  require is_permutation(one, other)
+  claim is_unambiguous(one) == is_unambiguous(other)
+
+  permutation_all_pairs(one, other, (a, b) => not b.symbols.starts_with(a.symbols))
+}
+
+// In sorted order, all that lies between a sequence and one that it begins also begins with it.
+proof fn neighbors_are_enough(sequences: [Sequence]) {
+  require is_in_order(sequences)
+  require every i in 1..sequences.size {
+    not sequences[i].symbols.starts_with(sequences[i - 1].symbols)
+  }
+
+  claim is_unambiguous(sequences)
+
+  prove every i in 0..sequences.size {
+    every j in i + 1..sequences.size {
+      not sequences[j].symbols.starts_with(sequences[i].symbols)
+        and not sequences[i].symbols.starts_with(sequences[j].symbols)
+    }
+  } by {
+    between(sequences[i].symbols, sequences[i + 1].symbols, sequences[j].symbols)
+  }
+}
+
+proof fn between(first: [Symbol], middle: [Symbol], last: [Symbol]) {
+  claim if first <= middle <= last and last.starts_with(first) { middle.starts_with(first) }
+  claim if last.starts_with(first) { first <= last }
+  claim if first <= middle <= last and first.starts_with(last) { first == middle }
+}
+
+pub type Progress = complete(Char) | begun | unknown
+
+// Says how far some symbols have got through any of the sequences.
+pub fn Accents.progress(self, pressed: [Symbol]) -> Progress {
+  claim every sequence in @sequences {
+    if sequence.symbols == pressed { result == :complete(sequence.char) }
+  }
+
+  claim if result is :complete(char) {
+    any sequence in @sequences { sequence.symbols == pressed and sequence.char == char }
+  }
+
+  claim (result is :unknown)
+    == every sequence in @sequences { not sequence.symbols.starts_with(pressed) }
+
+  at = @sequences.partition_point(sequence => sequence.symbols[..] < pressed)
+  nearest = @sequences.get(at) else return :unknown
+  if nearest.symbols == pressed {
+    :complete(nearest.char)
+  } else if nearest.symbols.starts_with(pressed) {
+    :begun
+  } else {
+    :unknown
+  }
+}

@@ -1,0 +1,29 @@
+import ./symbols as spelling
+
+fn symbols_of(words: Str) -> List<Symbol> {
+  words.words().map(word => spelling.parse_symbol(word) else panic("a test's symbol is misspelled"))
+}
+
+fn sequence(words: Str, char: Char) -> Sequence { Sequence { symbols: symbols_of(words), char } }
+
+test "a sequence is begun, and then complete or unknown" {
+  accents = Accents([sequence("dead:^ dead:´ a", 'ấ'), sequence("dead:^ a", 'â')])
+  expect accents.progress(symbols_of("dead:^")) == :begun
+  expect accents.progress(symbols_of("dead:^ a")) == :complete('â')
+  expect accents.progress(symbols_of("dead:^ dead:´")) == :begun
+  expect accents.progress(symbols_of("dead:^ dead:´ a")) == :complete('ấ')
+  expect accents.progress(symbols_of(each("dead:^ b", "dead:^ ´", "dead:^ a a", "^ a"))) == :unknown
+}
+
+test "a sequence that begins another is refused, wherever they are in the list" {
+  short = sequence("dead:^ a", 'â')
+  long = sequence("dead:^ a b c", 'x')
+  other = sequence("dead:^ u", 'û')
+  expect Accents(
+    each([short, other, long], [long, other, short], [other, long, short])
+  ) fails Ambiguous { complete: short.symbols, longer: long.symbols }
+}
+
+test "the same sequence can't type two things" {
+  expect Accents([sequence("dead:^ a", 'â'), sequence("dead:^ a", 'x')]) fails Ambiguous { .. }
+}
