@@ -1,10 +1,4 @@
-import ./symbols as spelling
-
-fn symbols_of(words: Str) -> List<Symbol> {
-  words.words().map(word => spelling.parse_symbol(word) else panic("a test's symbol is misspelled"))
-}
-
-fn sequence(words: Str, char: Char) -> Sequence { Sequence { symbols: symbols_of(words), char } }
+import ./helpers { sequence, symbols_of }
 
 test "a sequence is begun, and then complete or unknown" {
   accents = Accents([sequence("dead:^ dead:´ a", 'ấ'), sequence("dead:^ a", 'â')])

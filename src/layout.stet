@@ -1,0 +1,66 @@
+// A whole layout, with all that it inherited.
+import unicode
+import ./accents { Accents, Sequence }
+import ./keys { Level, Position }
+import ./pairs { Pair, Pairs }
+import ./symbols { Symbol }
+
+pub type Name = Text where is_name(it)
+
+fn is_name(text: Str) -> Bool {
+  not text.is_empty()
+    and text.chars.all(char => unicode.is_letter(char) or char is '0'..='9' | '-' | '_')
+}
+
+// What one key carries at each level.
+pub type Levels = [Symbol?; keys.level_count]
+
+pub const blank_key: Levels = [none; keys.level_count]
+
+// What a layout says, which may still contradict itself.
+pub data Tables {
+  name: Name,
+  keys: [Levels; keys.position_count] = [blank_key; keys.position_count],
+  pairs: List<Pair> = [],
+  sequences: List<Sequence> = [],
+  required: List<Char> = [],
+}
+
+// Tables in which each letter has one partner at most, and no sequence begins another.
+pub type Layout {
+  pub readonly tables: Tables,
+  pub readonly pairs: Pairs,
+  pub readonly accents: Accents,
+}
+  claim @pairs.listed == @tables.pairs
+  claim is_permutation(@accents.sequences, @tables.sequences)
+  claim accents.is_unambiguous(@tables.sequences)
+
+pub fn Layout.new(tables: Tables) -> Layout {
+  claim if succeeds { result.tables == tables }
+
+  Layout { tables, pairs: Pairs(tables.pairs), accents: Accents(tables.sequences) }
+}
+
+// Returns what a key gives when it's pressed.
+pub fn Layout.symbol_at(self, position: Position, level: Level, is_caps_on: Bool) -> Symbol? {
+  claim match @tables.keys[position][Int(level)] {
+    none => result is none
+    some(carried) if is_caps_on and not carried.is_dead => result
+      == Symbol { char: @pairs.swapped(carried.char) }
+    some(carried) => result == carried
+  }
+
+  // Caps lock never turns a key into a letter that the layout doesn't pair with the key's own.
+  claim if result is some(given) {
+    @tables.keys[position][Int(level)] is some(carried)
+      and (given == carried or pairs.are_paired(@tables.pairs, carried.char, given.char))
+  }
+
+  symbol = try @tables.keys[position][Int(level)]
+  if is_caps_on and not symbol.is_dead {
+    Symbol { char: @pairs.swapped(symbol.char) }
+  } else {
+    symbol
+  }
+}

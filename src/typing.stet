@@ -1,0 +1,73 @@
+// Turns keystrokes into text.
+import ./accents { Accents }
+import ./keys { Keystroke }
+import ./layout { Layout }
+import ./symbols { Symbol }
+
+pub data Typing {
+  typed: List<Char> = [],
+  waiting: List<Symbol> = [],  // A dead key, and what has followed it so far.
+  is_caps_on: Bool = false,
+}
+
+// Presses the keys in turn, starting with caps lock off and no accent waiting.
+pub fn replay(layout: Layout, keystrokes: [Keystroke]) -> Typing {
+  var typing = Typing {}
+  for keystroke in keystrokes { typing.press(layout, keystroke) }
+  typing
+}
+
+pub fn Typing.press(edit self, layout: Layout, keystroke: Keystroke) {
+  // Only the caps lock key changes caps lock, and no key takes back what has been typed.
+  claim (@is_caps_on != old @is_caps_on) == (keystroke is :caps_lock)
+  claim @typed.starts_with(old @typed)
+
+  // With no accent waiting, an ordinary key types what it gives.
+  claim if (old @waiting).is_empty()
+      and keystroke is :key(position, level)
+      and layout.symbol_at(position, level, @is_caps_on) is some(symbol)
+      and not symbol.is_dead {
+    @typed == old @typed + [symbol.char] and @waiting.is_empty()
+  }
+
+  match keystroke {
+    :caps_lock => @is_caps_on = not @is_caps_on
+    :key(position, level) => if layout.symbol_at(position, level, @is_caps_on) is some(symbol) {
+      @enter(layout.accents, symbol)
+    }
+  }
+}
+
+spec fn chars_of(symbols: [Symbol]) -> [Char] { symbols.map(symbol => symbol.char) }
+
+fn Typing.enter(edit self, accents: Accents, symbol: Symbol) {
+  spec pressed = old @waiting + [symbol]
+
+  // A complete sequence types its character, and nothing else.
+  claim every sequence in accents.sequences {
+    if sequence.symbols == pressed {
+      @typed == old @typed + [sequence.char] and @waiting.is_empty()
+    }
+  }
+
+  // Otherwise nothing is lost, repeated or reordered: it's all typed, or still waiting.
+  claim if (every sequence in accents.sequences { sequence.symbols != pressed }) {
+    @typed + chars_of(@waiting) == old @typed + chars_of(pressed)
+  }
+
+  @waiting.push(symbol)
+  match accents.progress(@waiting) {
+    :begun => {}
+    :complete(char) => {
+      @typed.push(char)
+      @waiting.clear()
+    }
+    :unknown => {
+      // No sequence goes this way, so what was waiting is typed as it looks, and this key starts
+      // over.
+      @typed.append(@waiting[..@waiting.size - 1].map(earlier => earlier.char))
+      @waiting.clear()
+      if symbol.is_dead { @waiting.push(symbol) } else { @typed.push(symbol.char) }
+    }
+  }
+}
