@@ -1,0 +1,75 @@
+import ./helpers { symbols_of }
+
+fn changes(lines: Str) -> List<Change> {
+  parse("a", "layout a\n{lines}")[0].statements.map(statement => statement.change)
+}
+
+fn complaint(text: Str) -> Text {
+  _ = parse("a", text) catch e { return "{e.place}: {e.message}" }
+  "accepted"
+}
+
+test "a file may hold several layouts, with comments, a byte-order mark and CR LF" {
+  text = "\u{feff}// Two layouts\r\nlayout taban\r\n\r\n  layout türkçe-q extends taban // Q\r\n"
+  expect parse("a", text) == [
+    Declaration { name: "taban", parent: none, place: Place { file: "a", line: 2 } },
+    Declaration { name: "türkçe-q", parent: "taban", place: Place { file: "a", line: 4 } },
+  ]
+}
+
+test "each kind of line is read" {
+  hat = Symbol { char: '^', is_dead: true }
+  expect changes("key E03 same dead:^ none #")
+    == [:key(3, [:inherited, :carries(hat), :blank, :carries(Symbol { char: '#' })])]
+  expect changes("key E07 / // a slash") == [:key(7, [:carries(Symbol { char: '/' })])]
+  expect changes("pair i İ") == [:pair(Pair { small: 'i', capital: 'İ' })]
+  expect changes("sequence dead:^ U+0020 -> ^") == [:sequence([hat, Symbol { char: ' ' }], '^')]
+  expect changes("sequence dead:^ a -> none") == [:no_sequence(symbols_of("dead:^ a"))]
+  expect changes("require ı\tI U+0130") == [:required(['ı', 'I', 'İ'])]
+}
+
+test "a line that can't be read is refused, with its place" {
+  (line, message) = each(
+    ("layout", "expected `layout NAME` or"),
+    ("layout b extends", "expected `layout NAME` or"),
+    ("layout b/c", "`b/c` isn't a name"),
+    ("keys D01 q", "`keys` isn't one of"),
+    ("key", "expected `key NAME`"),
+    ("key D01", "expected `key NAME`"),
+    ("key D01 a b c d e", "expected `key NAME`"),
+    ("key D13 q", "there is no key `D13`"),
+    ("key D01 qQ", "`qQ` isn't a character"),
+    ("pair i", "expected `pair"),
+    ("pair i U+0069", "a letter can't be paired with itself"),
+    ("pair dead:^ ^", "`dead:^` isn't one character"),
+    ("sequence", "expected `sequence"),
+    ("sequence dead:^ a â", "expected `sequence"),
+    ("sequence -> â", "a sequence is a dead key"),
+    ("sequence dead:^ -> ^", "a sequence is a dead key"),
+    ("sequence ^ a -> â", "a sequence is a dead key"),
+    ("require", "expected `require`"),
+    ("require abc", "`abc` isn't one character"),
+  )
+  expect complaint("layout a\n{line}").starts_with("a:2: {message}")
+}
+
+test "nothing comes before the first layout" {
+  expect complaint("\nkey D01 q") == "a:2: expected `layout NAME` first"
+}
+
+test "one layout can't define the same thing twice, but two can" {
+  (first, second, subject) = each(
+    ("key D01 q", "key d01 f", "key D01"),
+    ("pair i I", "pair ı I", "a pair for I"),
+    ("sequence dead:^ a -> â", "sequence dead:^ U+0061 -> none", "sequence dead:^ a"),
+  )
+  expect complaint("layout a\n{first}\n{second}") == "a:3: {subject} was already given on line 2"
+  expect complaint("layout a\n{first}\nlayout b\n{second}") == "accepted"
+}
+
+test "any jumble of words is read or refused" (picks: List<u8>, noise: Text) {
+  words = "layout extends key pair sequence require D01 a İ dead:^ -> none same // U+ \n \n".split(
+    ' '
+  ).list()
+  _ = complaint("layout a\n" + picks.map(pick => words[Int(pick) % words.size]).join(" ") + noise)
+}
