@@ -1,0 +1,143 @@
+// Flattens a layout and its ancestors into one.
+import ./accents { Sequence, Symbols }
+import ./layout { Layout, Levels, Name, Tables }
+import ./pairs { Pair }
+import ./source { Declaration, Mistake, Place, Statement }
+import ./keys
+import ./symbols
+
+// The sources don't say which layout is meant.
+pub data NoChoice { message: Text }
+
+// Flattens the layout with this name or, if there's no name, the only one that no other extends.
+pub fn flatten(declarations: [Declaration], name: Str?) -> Layout {
+  indexes = index_by_name(declarations)
+  chosen = choose(declarations, name)
+  var draft = Draft {}
+  for at in reverse lineage(declarations, indexes, chosen) {
+    for statement in declarations[at].statements { draft.apply(statement) }
+  }
+
+  Layout(draft.tables(declarations[chosen].name)) catch e {
+    match e {
+      accents.Ambiguous(clash) => fail draft.explain(clash)
+      pairs.PairedTwice(_) => panic("a new pair replaces those that have its letters")
+    }
+  }
+}
+
+fn index_by_name(declarations: [Declaration]) -> Map<Text, Int> {
+  var indexes = Map<Text, Int>()
+  for at, declaration in declarations {
+    if indexes.put(declaration.name, at) is some(first) {
+      message = "layout {declaration.name} was already given at {declarations[first].place}"
+      fail Mistake { place: declaration.place, message }
+    }
+  }
+
+  indexes
+}
+
+fn choose(declarations: [Declaration], name: Str?) -> Int {
+  if declarations.is_empty() { fail NoChoice { message: "the sources have no layout" } }
+  if name is some(wanted) {
+    return declarations.find_where(declaration => declaration.name == wanted)
+      else fail NoChoice { message: "there is no layout `{wanted}`, only {names(declarations)}" }
+  }
+
+  parents = Set.of(declarations.filter_map(declaration => declaration.parent))
+  is_leaf = declarations.map(declaration => not parents.has(declaration.name))
+  if is_leaf.count(leaf => leaf) > 1 {
+    fail NoChoice { message: "choose one of {names(declarations)} with --layout" }
+  }
+
+  // With no leaf, every layout is in a circle, which flattening any of them reports.
+  is_leaf.find(true) else 0
+}
+
+fn names(declarations: [Declaration]) -> Text {
+  declarations.map(declaration => declaration.name[..]).join(", ")
+}
+
+// Returns the index of the chosen layout, then of its parent, and so on.
+fn lineage(declarations: [Declaration], indexes: Map<Text, Int>, chosen: Int) -> List<Int> {
+  var at = chosen, visited = Set.of([chosen])
+  while declarations[at].parent is some(parent) {
+    place = declarations[at].place
+    at = indexes.get(parent)
+      else fail Mistake { place, message: "layout {parent} isn't in any of the sources" }
+    if visited.has(at) {
+      fail Mistake { place, message: "layout {parent} inherits from itself" }
+    }
+
+    visited.add(at)
+  }
+
+  visited.keys()
+}
+
+data PlacedChar { char: Char, place: Place }
+
+// A layout as far as its ancestors' lines, and then its own, have been applied.
+type Draft {
+  keys: [Levels; keys.position_count] = [layout.blank_key; keys.position_count],
+  pairs: Map<Char, Pair> = Map(),  // Each pair is here under both of its letters.
+  sequences: Map<Symbols, PlacedChar> = Map(),
+  required: Set<Char> = Set(),
+}
+
+fn Draft.apply(edit self, statement: Statement) {
+  // No line takes back a letter that an ancestor requires.
+  claim every char in old @required { @required.has(char) }
+
+  match statement.change {
+    :key(position, slots) => for level, slot in slots {
+      match slot {
+        :inherited => {}
+        :blank => @keys[position][level] = none
+        :carries(symbol) => @keys[position][level] = symbol
+      }
+    }
+    :pair(pair) => {
+      @unpair(pair.small)
+      @unpair(pair.capital)
+      @pairs[pair.small] = pair
+      @pairs[pair.capital] = pair
+    }
+    :sequence(pressed, char) => @sequences[pressed] = PlacedChar { char, place: statement.place }
+    :no_sequence(pressed) => if @sequences.swap_remove(pressed) is none {
+      message = "there is no inherited sequence {symbols.spell_symbols(pressed)} to remove"
+      fail Mistake { place: statement.place, message }
+    }
+    :required(chars) => @required.extend(chars)
+  }
+}
+
+// Both letters lose their partner, or I would still turn into i after i was paired with İ.
+fn Draft.unpair(edit self, letter: Char) {
+  pair = @pairs.get(letter) else return
+  _ = @pairs.swap_remove(pair.small)
+  _ = @pairs.swap_remove(pair.capital)
+}
+
+fn Draft.tables(self, name: Name) -> Tables {
+  Tables {
+    name,
+    keys: @keys,
+    pairs: @pairs.filter_map((letter, pair) => if letter == pair.small { pair } else { none }),
+    sequences: @sequences.map((pressed, placed) => Sequence {
+      symbols: pressed,
+      char: placed.char,
+    }),
+    required: @required.keys(),
+  }
+}
+
+fn Draft.explain(self, clash: accents.Ambiguous) -> Mistake {
+  complete = symbols.spell_symbols(clash.complete)
+  longer = "{symbols.spell_symbols(clash.longer)} at {@sequences[clash.longer].place}"
+  Mistake {
+    place: @sequences[clash.complete].place,
+    message: "sequence {complete} is complete, but is also the beginning of {longer}",
+  }
+}

@@ -1,0 +1,83 @@
+import ./helpers { sequence, tables_of }
+
+fn flattened(text: Str, name: Str? = none) -> Tables {
+  flatten(source.parse("a", text), name).tables
+}
+
+fn complaint(text: Str, name: Str? = none) -> Text {
+  _ = flattened(text, name) catch e {
+    return match e {
+      Mistake(mistake) => "{mistake.place}: {mistake.message}"
+      NoChoice(choice) => choice.message
+    }
+  }
+
+  "accepted"
+}
+
+const base = """
+  layout base
+  key D01 i I î Î
+  key D02 a A
+  pair i I
+  pair a A
+  sequence dead:^ a -> â
+  require i a
+  """
+
+fn child(lines: Str) -> Tables { flattened("{base}\nlayout test extends base\n{lines}") }
+
+test "a layout has all that its ancestors have, in whatever order they're written" {
+  expect flattened("layout test extends middle\n{base}\nlayout middle extends base")
+    == tables_of(["i I î Î", "a A"], "iI aA", [sequence("dead:^ a", 'â')], "ia")
+}
+
+test "a key changes only the levels that it names" {
+  expect child("key D01 ı same none").keys == tables_of(["ı I none Î", "a A"]).keys
+}
+
+test "a new pair replaces each inherited pair that has one of its letters" {
+  expect child("pair i İ").pairs.sorted_by(pair => pair.small) == tables_of([], "aA iİ").pairs
+  expect child("pair i A").pairs == tables_of([], "iA").pairs
+  expect child(each("pair i İ\npair ı I", "pair ı I\npair i İ")).pairs.sorted_by(pair => pair.small)
+    == tables_of([], "aA iİ ıI").pairs
+}
+
+test "a sequence can be replaced or removed" {
+  expect child("sequence dead:^ a -> x").sequences == [sequence("dead:^ a", 'x')]
+  expect child("sequence dead:^ a a -> x\nsequence dead:^ a -> none").sequences
+    == [sequence("dead:^ a a", 'x')]
+  expect complaint("layout a\nsequence dead:^ a -> none")
+    == "a:2: there is no inherited sequence dead:^ a to remove"
+}
+
+test "required letters add up, and each counts once" {
+  expect child("require ı a ı").required == ['i', 'a', 'ı']
+}
+
+test "a sequence that clashes with an inherited one is refused, with both places" {
+  expect complaint("{base}\nlayout test extends base\nsequence dead:^ a a -> x")
+    == "a:6: sequence dead:^ a is complete, but is also the beginning of dead:^ a a at a:9"
+}
+
+test "a layout gets nothing from its children or its siblings" {
+  text = "layout test\nkey D01 a\nlayout b extends test\nkey D02 b\nlayout c extends test"
+  expect flattened(text, "test") == tables_of(["a"])
+  expect flattened(text, "c").keys == tables_of(["a"]).keys
+}
+
+test "a parent that's missing, given twice or its own descendant is refused" {
+  expect complaint("layout a extends b") == "a:1: layout b isn't in any of the sources"
+  expect complaint("layout a\nlayout a", each<Str?>(none, "a"))
+    == "a:2: layout a was already given at a:1"
+  expect complaint("layout a extends a") == "a:1: layout a inherits from itself"
+  expect complaint("layout a extends b\nlayout b extends a") == "a:2: layout a inherits from itself"
+  expect complaint("layout a extends b\nlayout b extends a\nlayout c extends b")
+    == "a:1: layout b inherits from itself"
+}
+
+test "it has to be clear which layout is meant" {
+  expect complaint("") == "the sources have no layout"
+  expect complaint("layout a\nlayout b") == "choose one of a, b with --layout"
+  expect complaint("layout a\nlayout b", "c") == "there is no layout `c`, only a, b"
+}
