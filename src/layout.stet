@@ -1,4 +1,5 @@
 // A whole layout, with all that it inherited.
+import bytes { Bytes }
 import unicode
 import ./accents { Accents, Sequence }
 import ./keys { Level, Position }
@@ -25,6 +26,8 @@ pub data Tables {
   sequences: List<Sequence> = [],
   required: List<Char> = [],
 }
+
+pub Tables is Bytes { is_saved = true }
 
 // Tables in which each letter has one partner at most, and no sequence begins another.
 pub type Layout {

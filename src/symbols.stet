@@ -7,6 +7,18 @@ pub data Symbol { char: Char, is_dead: Bool = false }
 
 pub Symbol is Ordered
 
+// A compiled file holds a symbol as one number, which is negative for a dead key.
+pub Symbol is StandIn {
+  fn stand_in(self) -> Int {
+    if @is_dead { -1 - Int(@char) } else { Int(@char) }
+  }
+
+  fn from_stand_in(take number: Int) -> Symbol? {
+    code = try u32.of(if number < 0 { -1 - number } else { number })
+    Symbol { char: try Char.of(code), is_dead: number < 0 }
+  }
+}
+
 const dead_prefix = "dead:"
 
 pub fn Symbol.spelled(self) -> Text {
