@@ -44,6 +44,10 @@ pub fn Keystroke.spelled(self) -> Text {
   }
 }
 
+pub fn spell_keystrokes(keystrokes: [Keystroke]) -> Text {
+  keystrokes.map(keystroke => keystroke.spelled()).join(" ")
+}
+
 // Reads a keystroke such as `shift+D01`, in capitals or not, with its modifiers in either order.
 pub fn parse_keystroke(word: Str) -> Keystroke? {
   if word.equals_no_case_ascii("caps") { return :caps_lock }

@@ -4,10 +4,12 @@ import io
 import system
 import ./compiled
 import ./inheritance
+import ./keys
 import ./layout { Layout }
 import ./source { Declaration }
 import ./symbols
-import ./ways
+import ./typing
+import ./ways { Way }
 
 // A file is saved only if it holds a layout in which a way was found for each required character.
 claim before io.save(_, file) {
@@ -19,6 +21,9 @@ claim never uses files except [files.read, io.save]
 // Compiles keyboard layouts, and checks that each can type the alphabet that it requires.
 type Command =
   | compile(sources: Sources, Compile)  // check a layout, and write its binary table
+  // print what keystrokes type, from here or standard input
+  | replay(table: cli.File, keystrokes: List<Text>)
+  | ways(table: cli.File)  // print a shortest way to type each required character
 
 type Sources = List<cli.File> where it.size > 0
 
@@ -40,10 +45,7 @@ data Failure { trouble: Trouble, message: Text }
 
 fn compile(sources: [cli.File], options: Compile) {
   layout = read_layout(sources, options.layout)
-  _ = ways.find(layout) catch e {
-    message = "layout {layout.tables.name} can't type {symbols.spell_chars(e.chars)}"
-    fail Failure { trouble: :refused, message }
-  }
+  _ = find_ways(layout)
 
   out = options.out.path()
   {
@@ -77,6 +79,69 @@ fn read_layout(sources: [cli.File], name: Str?) -> Layout {
   }
 }
 
+// Refuses a layout that can't type its alphabet.
+fn find_ways(layout: Layout) -> List<Way> {
+  ways.find(layout) catch e {
+    message = "layout {layout.tables.name} can't type {symbols.spell_chars(e.chars)}"
+    fail Failure { trouble: :refused, message }
+  }
+}
+
+// Reads a compiled file, and holds it to the same rules as a source, since anyone can make one.
+fn load(file: cli.File) -> Layout {
+  contents = io.read(file.path()) catch e {
+    fail Failure { trouble: :cannot_start, message: e.unquoted() }
+  }
+
+  tables = compiled.decode(contents) catch e {
+    fail Failure { trouble: :refused, message: "{file.text()}: {e.message}" }
+  }
+
+  layout = Layout(tables) catch _ {
+    fail Failure {
+      trouble: :refused,
+      message: "{file.text()}: the compiled layout contradicts itself",
+    }
+  }
+
+  _ = find_ways(layout)
+  layout
+}
+
+fn replay(layout: Layout, arguments: [Text]) {
+  if not arguments.is_empty() { return replay_line(layout, arguments.join(" "), "") }
+
+  var line_number = 0
+  io.each_stdin_line(line => {
+    line_number += 1
+    replay_line(layout, line.utf8_lossy(), "line {line_number}: ")
+  }) catch io.Error(e) {
+    fail Failure { trouble: :cannot_start, message: e.unquoted() }
+  }
+}
+
+// `place` begins any message about this line.
+fn replay_line(layout: Layout, line: Str, place: Str) {
+  keystrokes = line.words().map(word => keys.parse_keystroke(word) else {
+    message = "{place}`{word}` isn't a keystroke, such as D01, shift+altgr+D01, space or caps"
+    fail Failure { trouble: :refused, message }
+  })
+
+  outcome = typing.replay(layout, keystrokes)
+  Console.print(outcome.text())
+  if not outcome.waiting.is_empty() {
+    warn("{place}{symbols.spell_symbols(outcome.waiting)} is still waiting for a key")
+  }
+}
+
+fn print_ways(layout: Layout) {
+  for way in find_ways(layout) {
+    Console.print("{symbols.spell_char(way.char)}\t{keys.spell_keystrokes(way.keystrokes)}")
+  }
+}
+
+fn warn(message: Str) { Log.line("keylay: warning: {system.unquoted_line(message)}") }
+
 fn main() -> u8 {
   command = cli.read<Command>("keylay") catch e { return cli.report(e) }
   run(command) catch e {
@@ -89,5 +154,7 @@ fn main() -> u8 {
 fn run(command: Command) {
   match command {
     :compile(sources, options) => compile(sources, options)
+    :replay(file, keystrokes) => replay(load(file), keystrokes)
+    :ways(file) => print_ways(load(file))
   }
 }

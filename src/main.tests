@@ -3,6 +3,7 @@ import server/scenarios {
   CommandResult, check_all_or_nothing, check_concurrent, read_file, read_file_bytes, run_command,
   write_file,
 }
+import ./helpers { sequence, tables_of }
 
 const shipped: [(Str, [u8])] = embed "../layouts/"
 const turkish = "latin.layout turkish.layout turkish-q.layout turkish-f.layout"
@@ -88,4 +89,87 @@ test "whatever fails, the table is the old one or the new one" with scenarios {
 
 test "two compiles at once act as if one ran after the other" with scenarios {
   with_two_layouts(() => check_concurrent("compile a -o out", "compile b -o out"))
+}
+
+test "the same keys type different words in the two arrangements" with scenarios {
+  with_tool(() => {
+    compile_turkish("q")
+    compile_turkish("f")
+    expect run_command("replay q.klay D01 D02 D03 D04 D05 D06")
+      == CommandResult { stdout: "qwerty\n" }
+    expect run_command("replay f.klay D01 D02 D03 D04 D05 D06")
+      == CommandResult { stdout: "fgğıod\n" }
+  })
+}
+
+test "caps lock keeps the dots right in both arrangements" with scenarios {
+  (arrangement, dotless, dotted) = each(("q", "D08", "C11"), ("f", "D04", "C02"))
+  both = "{dotless} {dotted} shift+{dotless} shift+{dotted}"
+  with_tool(() => {
+    compile_turkish(arrangement)
+    expect run_command("replay {arrangement}.klay {both} space caps {both} shift+E03 {dotted}")
+      == CommandResult { stdout: "ıiIİ IİıiÎ\n" }
+  })
+}
+
+test "each line of standard input is replayed from a keyboard at rest" with scenarios {
+  with_tool(() => {
+    compile_turkish("q")
+    expect run_command("replay q.klay", input: "caps C01 shift+E03\r\n\nC01") == CommandResult {
+      stdout: "A\n\na\n",
+      stderr: "keylay: warning: line 1: dead:^ is still waiting for a key\n",
+    }
+  })
+}
+
+test "a replay stops at a line with a word that isn't a keystroke" with scenarios {
+  with_tool(() => {
+    compile_turkish("q")
+    message = "line 2: `q` isn't a keystroke, such as D01, shift+altgr+D01, space or caps"
+    expect run_command("replay q.klay", input: "C01\nC01 q\nC01\n")
+      == CommandResult { ..failure(1, message), stdout: "a\n" }
+  })
+}
+
+test "the ways that are printed, joined up, type the whole alphabet" with scenarios {
+  arrangement = each("q", "f")
+  alphabet = "0123456789 .,abcçdefgğhıijklmnoöprsştuüvyzABCÇDEFGĞHIİJKLMNOÖPRSŞTUÜVYZâîûÂÎÛ"
+  with_tool(() => {
+    compile_turkish(arrangement)
+    printed = run_command("ways {arrangement}.klay").stdout
+    keystrokes = printed.lines().map(line => line.split('\t').list()[1]).join(" ")
+    expect run_command("replay {arrangement}.klay", input: keystrokes)
+      == CommandResult { stdout: "{alphabet}\n" }
+  })
+}
+
+test "a way is printed beside its character" with scenarios {
+  with_tool(() => {
+    write_file(
+      "mine",
+      "layout mine\nkey D01 i dead:^ U+0020\npair i İ\nsequence dead:^ i -> î\nrequire î İ U+0020",
+    )
+    expect run_command("compile mine -o out") == CommandResult {}
+    expect run_command("ways out")
+      == CommandResult { stdout: "î\tshift+D01 D01\nİ\tcaps D01 caps\nU+0020\taltgr+D01\n" }
+  })
+}
+
+test "a file that the compiler wouldn't have written is refused" with scenarios {
+  command = each("replay", "ways")
+  clashing = [sequence("dead:^ a", 'â'), sequence("dead:^ a a", 'x')]
+  files = [
+    (copy "layout a".bytes, "in: this isn't a compiled layout"),
+    (compiled.encode(tables_of([])) + [0], "in: the compiled layout is damaged"),
+    (compiled.encode(tables_of([], "iI ıI")), "in: the compiled layout contradicts itself"),
+    (compiled.encode(tables_of([], "", clashing)), "in: the compiled layout contradicts itself"),
+    (compiled.encode(tables_of(["i"], required: "iı")), "layout test can't type ı"),
+  ]
+  with_tool(() => {
+    expect run_command("{command} in") == failure(2, "in: no such file or folder")
+    for (contents, message) in files {
+      write_file("in", contents)
+      expect run_command("{command} in") == failure(1, message)
+    }
+  })
 }

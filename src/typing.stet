@@ -10,6 +10,12 @@ pub data Typing {
   is_caps_on: Bool = false,
 }
 
+pub fn Typing.text(self) -> Text {
+  var text = ""
+  for char in @typed { text.push_char(char) }
+  text
+}
+
 // Presses the keys in turn, starting with caps lock off and no accent waiting.
 pub fn replay(layout: Layout, keystrokes: [Keystroke]) -> Typing {
   var typing = Typing {}

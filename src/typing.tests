@@ -12,9 +12,7 @@ fn sample() -> Layout {
   )
 }
 
-fn typed(words: Str) -> Text {
-  replay(sample(), keystrokes_of(words)).typed.map(char => "{char}").join("")
-}
+fn typed(words: Str) -> Text { replay(sample(), keystrokes_of(words)).text() }
 
 test "each level types its own symbol" {
   expect typed("D03 shift+D03 altgr+D03 shift+altgr+D03") == "aAæÆ"

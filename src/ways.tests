@@ -4,7 +4,7 @@ import ./helpers { sequence, tables_of }
 import ./layout { Tables }
 
 fn spelled_ways(tables: Tables) -> List<Text> {
-  find(Layout(tables)).map(way => way.keystrokes.map(keystroke => keystroke.spelled()).join(" "))
+  find(Layout(tables)).map(way => keys.spell_keystrokes(way.keystrokes))
 }
 
 test "a key is shorter than a sequence, and shift is shorter than caps lock" {
