@@ -3,6 +3,7 @@ import cli
 import io
 import system
 import ./compiled
+import ./decompile
 import ./inheritance
 import ./keys
 import ./layout { Layout }
@@ -23,7 +24,8 @@ type Command =
   | compile(sources: Sources, Compile)  // check a layout, and write its binary table
   // print what keystrokes type, from here or standard input
   | replay(table: cli.File, keystrokes: List<Text>)
-  | ways(table: cli.File)  // print a shortest way to type each required character
+  | ways(table: cli.File)       // print a shortest way to type each required character
+  | decompile(table: cli.File)  // print a table as a layout's source
 
 type Sources = List<cli.File> where it.size > 0
 
@@ -156,5 +158,8 @@ fn run(command: Command) {
     :compile(sources, options) => compile(sources, options)
     :replay(file, keystrokes) => replay(load(file), keystrokes)
     :ways(file) => print_ways(load(file))
+    :decompile(file) => for line in decompile.to_source(load(file).tables).lines() {
+      Console.print(line)
+    }
   }
 }

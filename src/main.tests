@@ -156,7 +156,7 @@ test "a way is printed beside its character" with scenarios {
 }
 
 test "a file that the compiler wouldn't have written is refused" with scenarios {
-  command = each("replay", "ways")
+  command = each("replay", "ways", "decompile")
   clashing = [sequence("dead:^ a", 'â'), sequence("dead:^ a a", 'x')]
   files = [
     (copy "layout a".bytes, "in: this isn't a compiled layout"),
@@ -171,5 +171,15 @@ test "a file that the compiler wouldn't have written is refused" with scenarios 
       write_file("in", contents)
       expect run_command("{command} in") == failure(1, message)
     }
+  })
+}
+
+test "a decompiled layout needs no parents, and compiles to the same file" with scenarios {
+  arrangement = each("q", "f")
+  with_tool(() => {
+    compile_turkish(arrangement)
+    write_file("flat", run_command("decompile {arrangement}.klay").stdout)
+    expect run_command("compile flat -o again") == CommandResult {}
+    expect read_file_bytes("again") == read_file_bytes("{arrangement}.klay")
   })
 }

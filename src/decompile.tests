@@ -1,0 +1,58 @@
+import ./accents { Sequence }
+import ./compiled
+import ./helpers { sequence, tables_of }
+import ./inheritance
+import ./keys { Level, Position }
+import ./pairs { Pair }
+import ./source
+import ./symbols { Symbol }
+
+fn recompiled(tables: Tables) -> Tables {
+  inheritance.flatten(source.parse("a", to_source(tables)), none).tables
+}
+
+test "a layout is written in sections, without what's blank" {
+  tables = tables_of(["i İ", "", "none dead:^ U+0020"], "iİ", [sequence("dead:^ i", 'î')], "iî")
+  expect to_source(tables) == """
+    layout test
+
+    require i î
+
+    key D01 i İ
+    key D03 none dead:^ U+0020
+
+    pair i İ
+
+    sequence dead:^ i -> î
+
+    """
+  expect to_source(tables_of([])) == "layout test\n"
+}
+
+test "characters that look like the source's own marks come back as they were" {
+  tables =
+    tables_of(["/ / # dead:/", "U + U+000A U+FEFF"], "->", [sequence("dead:- - >", '>')], "// \r")
+  expect recompiled(tables) == Tables { ..tables, required: ['/', ' ', '\r'] }
+}
+
+test "what's decompiled compiles to the same bytes" (
+  placed: List<(Position, Level, Symbol)>,
+  letters: Set<Char>,
+  endings: Map<(Char, Symbol), Char>,
+  required: Set<Char>,
+) {
+  var tables = Tables { name: "ölçü_2", required: required.keys() }
+  for (position, level, symbol) in placed { tables.keys[position][Int(level)] = symbol }
+  for two in letters.keys().chunks(2) {
+    if two is [small, capital] { tables.pairs.push(Pair { small, capital }) }
+  }
+
+  for (accent, symbol), char in endings {
+    tables.sequences.push(Sequence {
+      symbols: [Symbol { char: accent, is_dead: true }, symbol],
+      char,
+    })
+  }
+
+  expect compiled.encode(recompiled(tables)) == compiled.encode(tables)
+}
