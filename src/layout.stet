@@ -67,3 +67,16 @@ pub fn Layout.symbol_at(self, position: Position, level: Level, is_caps_on: Bool
     symbol
   }
 }
+
+// Returns the pairs that join a dotted i to a dotless one, if the alphabet tells those apart.
+// That's what comes of extending a Latin layout and forgetting the Turkish pairs.
+pub fn Layout.doubtful_pairs(self) -> List<Pair> {
+  if not @tables.required.any(char => char is 'ı' | 'İ') { return [] }
+  @tables.pairs.filter(pair => {
+    (is_dotted_i(pair.small) and is_dotless_i(pair.capital))
+      or (is_dotless_i(pair.small) and is_dotted_i(pair.capital))
+  })
+}
+
+fn is_dotted_i(char: Char) -> Bool { char is 'i' | 'İ' }
+fn is_dotless_i(char: Char) -> Bool { char is 'ı' | 'I' }

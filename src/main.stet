@@ -48,6 +48,11 @@ data Failure { trouble: Trouble, message: Text }
 fn compile(sources: [cli.File], options: Compile) {
   layout = read_layout(sources, options.layout)
   _ = find_ways(layout)
+  for pair in layout.doubtful_pairs() {
+    warn(
+      "caps lock turns {pair.small} into {pair.capital}: Turkish needs `pair i İ` and `pair ı I`"
+    )
+  }
 
   out = options.out.path()
   {

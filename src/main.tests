@@ -183,3 +183,24 @@ test "a decompiled layout needs no parents, and compiles to the same file" with 
     expect read_file_bytes("again") == read_file_bytes("{arrangement}.klay")
   })
 }
+
+test "pairing a dotted i with a dotless one is obeyed, with a warning if ı or İ is required"
+    with scenarios {
+  (lines, warning, typed) = each(
+    ("pair i I\nrequire i I", "", "I"),
+    ("pair i İ\npair ı I\nrequire ı İ", "", "İ"),
+    ("pair i I\nrequire ı", "i into I", "I"),
+    ("pair ı İ\nrequire İ", "ı into İ", "i"),
+  )
+  stderr = if warning.is_empty() {
+    ""
+  } else {
+    "keylay: warning: caps lock turns {warning}: Turkish needs `pair i İ` and `pair ı I`\n"
+  }
+
+  with_tool(() => {
+    write_file("mine", "layout mine\nkey D01 i I ı İ\n{lines}")
+    expect run_command("compile mine -o out") == CommandResult { stderr }
+    expect run_command("replay out caps D01") == CommandResult { stdout: "{typed}\n" }
+  })
+}
