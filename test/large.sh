@@ -1,0 +1,36 @@
+#!/bin/sh
+# Runs each command of the built program, $PROGRAM, on far more than any real layout has.
+set -eu
+
+# Every character from U+10000 up, over a million, is required, paired and typed by a sequence.
+awk 'BEGIN {
+  print "layout large"
+  print "key space dead:^"
+  for (key = 0; key < 8; key++) {
+    printf "key D%02d U+%X U+%X U+%X U+%X\n", key + 1, 64 + 4 * key, 65 + 4 * key, 66 + 4 * key, 67 + 4 * key
+  }
+  for (n = 0; n < 1048576; n++) {
+    printf "require U+%X\nsequence dead:^", 65536 + n
+    for (place = 1; place <= 32768; place *= 32) printf " U+%X", 64 + int(n / place) % 32
+    printf " -> U+%X\n", 65536 + n
+    if (n % 2 == 1) printf "pair U+%X U+%X\n", 65535 + n, 65536 + n
+  }
+}' > large.layout
+"$PROGRAM" compile large.layout -o large.klay
+
+"$PROGRAM" ways large.klay | cut -f 2 > keystrokes
+"$PROGRAM" replay large.klay < keystrokes > typed
+test "$(LC_ALL=C sort -u typed | wc -l)" -eq 1048576
+test "$(wc -c < typed)" -eq $((1048576 * 5))
+
+"$PROGRAM" decompile large.klay > flat.layout
+"$PROGRAM" compile flat.layout -o again.klay
+cmp large.klay again.klay
+
+# A key is inherited through 200,000 generations.
+awk 'BEGIN {
+  print "layout l0\nkey D01 ı"
+  for (n = 1; n <= 200000; n++) printf "layout l%d extends l%d\n", n, n - 1
+}' > deep.layout
+"$PROGRAM" compile deep.layout -o deep.klay
+test "$("$PROGRAM" replay deep.klay D01)" = "ı"
