@@ -28,6 +28,14 @@ pub fn Typing.press(edit self, layout: Layout, keystroke: Keystroke) {
   claim (@is_caps_on != old @is_caps_on) == (keystroke is :caps_lock)
   claim @typed.starts_with(old @typed)
 
+  // Whatever a key gives is accounted for, and a keystroke that gives nothing changes no text.
+  claim if keystroke is :key(position, level)
+      and layout.symbol_at(position, level, @is_caps_on) is some(symbol) {
+    is_accounted_for(symbol, layout.accents, old self, self)
+  } else {
+    @typed == old @typed and @waiting == old @waiting
+  }
+
   // With no accent waiting, an ordinary key types what it gives.
   claim if (old @waiting).is_empty()
       and keystroke is :key(position, level)
@@ -46,20 +54,21 @@ pub fn Typing.press(edit self, layout: Layout, keystroke: Keystroke) {
 
 spec fn chars_of(symbols: [Symbol]) -> [Char] { symbols.map(symbol => symbol.char) }
 
-fn Typing.enter(edit self, accents: Accents, symbol: Symbol) {
-  spec pressed = old @waiting + [symbol]
-
-  // A complete sequence types its character, and nothing else.
-  claim every sequence in accents.sequences {
-    if sequence.symbols == pressed {
-      @typed == old @typed + [sequence.char] and @waiting.is_empty()
+// If `symbol` completes a sequence, that types its character and nothing else. Otherwise nothing is
+// lost, repeated or reordered: it's all typed, or still waiting.
+spec fn is_accounted_for(symbol: Symbol, accents: Accents, earlier: Typing, later: Typing) -> Bool {
+  pressed = earlier.waiting + [symbol]
+  if (any sequence in accents.sequences { sequence.symbols == pressed }) {
+    later.waiting.is_empty() and every sequence in accents.sequences {
+      if sequence.symbols == pressed { later.typed == earlier.typed + [sequence.char] }
     }
+  } else {
+    later.typed + chars_of(later.waiting) == earlier.typed + chars_of(pressed)
   }
+}
 
-  // Otherwise nothing is lost, repeated or reordered: it's all typed, or still waiting.
-  claim if (every sequence in accents.sequences { sequence.symbols != pressed }) {
-    @typed + chars_of(@waiting) == old @typed + chars_of(pressed)
-  }
+fn Typing.enter(edit self, accents: Accents, symbol: Symbol) {
+  claim is_accounted_for(symbol, accents, old self, self)
 
   @waiting.push(symbol)
   match accents.progress(@waiting) {
