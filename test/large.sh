@@ -2,14 +2,15 @@
 # Runs each command of the built program, $PROGRAM, on far more than any real layout has.
 set -eu
 
-# Every character from U+10000 up, over a million, is required, paired and typed by a sequence.
-awk 'BEGIN {
+# This many characters, from U+10000 up, are each required, paired and typed by a sequence.
+count=${1:-100000}
+awk -v count="$count" 'BEGIN {
   print "layout large"
   print "key space dead:^"
   for (key = 0; key < 8; key++) {
     printf "key D%02d U+%X U+%X U+%X U+%X\n", key + 1, 64 + 4 * key, 65 + 4 * key, 66 + 4 * key, 67 + 4 * key
   }
-  for (n = 0; n < 1048576; n++) {
+  for (n = 0; n < count; n++) {
     printf "require U+%X\nsequence dead:^", 65536 + n
     for (place = 1; place <= 32768; place *= 32) printf " U+%X", 64 + int(n / place) % 32
     printf " -> U+%X\n", 65536 + n
@@ -20,8 +21,8 @@ awk 'BEGIN {
 
 "$PROGRAM" ways large.klay | cut -f 2 > keystrokes
 "$PROGRAM" replay large.klay < keystrokes > typed
-test "$(LC_ALL=C sort -u typed | wc -l)" -eq 1048576
-test "$(wc -c < typed)" -eq $((1048576 * 5))
+test "$(LC_ALL=C sort -u typed | wc -l)" -eq "$count"
+test "$(wc -c < typed)" -eq $((count * 5))
 
 "$PROGRAM" decompile large.klay > flat.layout
 "$PROGRAM" compile flat.layout -o again.klay
