@@ -35,8 +35,11 @@ pub fn Accents.new(listed: [Sequence]) -> Accents {
   var sequences = copy listed
   sequences.sort_with((one, other) => one.symbols < other.symbols)
   prove is_in_order(sequences)
+
+  // Sorting neither makes a clash nor hides one.
   proof order_is_irrelevant(sequences, listed)
   for at in 1..sequences.size {
+    // No sequence so far begins the one after it.
     invariant every i in 1..min(at, sequences.size) {
       not sequences[i].symbols.starts_with(sequences[i - 1].symbols)
     }

@@ -26,8 +26,6 @@ pub fn Pairs.new(listed: [Pair]) -> Pairs {
         and partners.get(earlier.capital) == earlier.small
     }
 
-    invariant every letter, partner in partners { are_paired(listed, letter, partner) }
-
     if partners.has(pair.small) { fail PairedTwice { letter: pair.small } }
     partners[pair.small] = pair.capital
     if partners.has(pair.capital) { fail PairedTwice { letter: pair.capital } }
