@@ -21,3 +21,20 @@
 6. The compiled file holds the layout that was written: it decompiles to a source that compiles to
    the same file, and a damaged file is refused.
 7. A layout has all that its parent has, apart from what it changes.
+
+## Other rules
+- Names of keys and modifiers may be in capitals or not. Everything else is case-sensitive.
+- A letter that was saved as a base and a combining accent is read as the one composed character.
+- One layout can't give the same key, the same sequence or a pair for the same letter twice, and two
+  layouts can't have the same name. Removing a sequence that wasn't inherited is refused too.
+- Only the first mistake in the sources is reported, but every missing letter is named.
+- Every source has to be well formed, but only the layout that's compiled has to type its alphabet and
+  be free of clashing sequences, so a parent may be incomplete.
+- Of two ways with as many keystrokes, the one with fewer modifiers is preferred.
+- A key that carries nothing at a level does nothing, and a waiting accent goes on waiting.
+- An accent that's still waiting at the end of a replayed line isn't typed, and gets a warning.
+- A replay stops at the first line that has a word that isn't a keystroke. Earlier lines are printed.
+- `replay` prints exactly what's typed, even a control character. `ways` and `decompile` print a
+  character that can't be seen as its code.
+- A compiled file is held to the same rules as a source each time that it's read.
+- `compile` refuses to write over one of its sources.
