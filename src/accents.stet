@@ -17,6 +17,13 @@ pub spec fn is_unambiguous(sequences: [Sequence]) -> Bool {
   }
 }
 
+// The two that are named are both among the sequences, and do clash.
+pub spec fn is_among(clash: Ambiguous, sequences: [Sequence]) -> Bool {
+  clash.longer.starts_with(clash.complete)
+    and sequences.any(sequence => sequence.symbols == clash.complete)
+    and sequences.any(sequence => sequence.symbols == clash.longer)
+}
+
 spec fn is_in_order(sequences: [Sequence]) -> Bool {
   every i in 0..sequences.size {
     every j in i..sequences.size { sequences[i].symbols <= sequences[j].symbols }
@@ -31,6 +38,7 @@ pub type Accents { pub readonly sequences: List<Sequence> }
 pub fn Accents.new(listed: [Sequence]) -> Accents {
   claim if succeeds { is_permutation(result.sequences, listed) }
   claim succeeds == is_unambiguous(listed)
+  claim if fails clash { is_among(clash, listed) }
 
   var sequences = copy listed
   sequences.sort_with((one, other) => one.symbols < other.symbols)

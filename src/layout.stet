@@ -42,6 +42,11 @@ pub type Layout {
 pub fn Layout.new(tables: Tables) -> Layout {
   claim if succeeds { result.tables == tables }
 
+  // Tables are refused only if they contradict themselves, and for the reason that's given.
+  claim succeeds == (pairs.are_separate(tables.pairs) and accents.is_unambiguous(tables.sequences))
+  claim if fails pairs.PairedTwice(_) { not pairs.are_separate(tables.pairs) }
+  claim if fails accents.Ambiguous(clash) { accents.is_among(clash, tables.sequences) }
+
   Layout { tables, pairs: Pairs(tables.pairs), accents: Accents(tables.sequences) }
 }
 

@@ -10,6 +10,21 @@ pub spec fn are_paired(pairs: [Pair], one: Char, other: Char) -> Bool {
   pairs.has(Pair { small: one, capital: other }) or pairs.has(Pair { small: other, capital: one })
 }
 
+pub spec fn share_a_letter(one: Pair, other: Pair) -> Bool {
+  one.small == other.small
+    or one.small == other.capital
+    or one.capital == other.small
+    or one.capital == other.capital
+}
+
+// No letter is in two pairs, or is paired with itself.
+pub spec fn are_separate(pairs: [Pair]) -> Bool {
+  every i in 0..pairs.size {
+    pairs[i].small != pairs[i].capital
+      and every j in 0..i { not share_a_letter(pairs[i], pairs[j]) }
+  }
+}
+
 pub type Pairs { pub readonly listed: List<Pair>, partners: Map<Char, Char> }
   claim every pair in @listed {
     @partners.get(pair.small) == pair.capital and @partners.get(pair.capital) == pair.small
@@ -18,6 +33,7 @@ pub type Pairs { pub readonly listed: List<Pair>, partners: Map<Char, Char> }
 
 pub fn Pairs.new(listed: [Pair]) -> Pairs {
   claim if succeeds { result.listed == listed }
+  claim succeeds == are_separate(listed)
 
   var partners = Map<Char, Char>()
   for at, pair in listed {
@@ -25,6 +41,9 @@ pub fn Pairs.new(listed: [Pair]) -> Pairs {
       partners.get(earlier.small) == earlier.capital
         and partners.get(earlier.capital) == earlier.small
     }
+
+    invariant every letter, partner in partners { are_paired(listed[..at], letter, partner) }
+    invariant are_separate(listed[..at])
 
     if partners.has(pair.small) { fail PairedTwice { letter: pair.small } }
     partners[pair.small] = pair.capital
