@@ -1,4 +1,6 @@
+import random
 import ./helpers { keystrokes_of, sequence, symbols_of, tables_of }
+import ./model { Keyboard }
 
 fn sample() -> Layout {
   Layout(
@@ -46,3 +48,25 @@ test "an accent that fits nothing is typed before the letter" {
 test "an ordinary ^ isn't a dead one" { expect typed("shift+D05 D03") == "^a" }
 
 test "a key that carries nothing does nothing" { expect typed("D04 B01 altgr+D01 D03") == "â" }
+
+test "an accent waits for as long as a sequence may follow, and no longer" {
+  expect replay(sample(), keystrokes_of("D04 shift+D04"))
+    == Typing { waiting: symbols_of("dead:^ dead:´") }
+  expect replay(sample(), keystrokes_of("D04 D01")) == Typing { typed: ['^', 'ı'] }
+  expect replay(sample(), keystrokes_of("D04 D04"))
+    == Typing { typed: ['^'], waiting: symbols_of("dead:^") }
+}
+
+test "a line does what it does on a plain keyboard, at every keystroke" (seed: u64) {
+  var rng = random.new(seed), keyboard = Keyboard {}, line = List<Keystroke>()
+  tables = model.random_tables(edit rng)
+  layout = Layout(tables)
+  choices = model.keystrokes_on(tables)
+  for _ in 0..60 {
+    keystroke = choices[rng.below(choices.size)]
+    line.push(keystroke)
+    keyboard.press(tables, keystroke)
+    Keyboard { typed, waiting, is_caps_on } = keyboard
+    expect replay(layout, line) == Typing { typed, waiting, is_caps_on }
+  }
+}
