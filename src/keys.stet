@@ -37,6 +37,13 @@ pub const level_count = 4
 
 pub type Keystroke = key(Position, Level) | caps_lock
 
+pub fn Keystroke.modifier_count(self) -> Size {
+  match self {
+    :key(_, level) => level.modifier_count
+    :caps_lock => 0
+  }
+}
+
 pub fn Keystroke.spelled(self) -> Text {
   match self {
     :key(position, level) => "{level.prefix}{position_name(position)}"

@@ -58,14 +58,15 @@ fn keep_shorter(
   shortest[char] = found
 }
 
-// Counts the keystrokes and then, to settle ties, the modifiers.
-fn effort(keystrokes: [Keystroke]) -> (Int, Int) {
-  modifiers = keystrokes.sum(keystroke => match keystroke {
-    :key(_, level) => level.modifier_count
-    :caps_lock => 0
-  })
+// The number of keystrokes and then, to settle ties, of modifiers.
+type Effort = (Int, Int)
 
-  (keystrokes.size, modifiers)
+fn effort(keystrokes: [Keystroke]) -> Effort {
+  (keystrokes.size, keystrokes.sum(keystroke => keystroke.modifier_count()))
+}
+
+fn one_more(keystroke: Keystroke, rest: Effort) -> Effort {
+  (rest.0 + 1, rest.1 + keystroke.modifier_count())
 }
 
 // The keystroke with the fewest modifiers that gives each symbol, with caps lock off and with it
@@ -88,19 +89,50 @@ fn KeyFinder.new(layout: Layout) -> KeyFinder {
   KeyFinder { keystrokes }
 }
 
-// Returns the fewest keystrokes that give these symbols, or none if one of them is on no key.
-// Pressing caps lock early never saves a press, so it's left until a symbol needs it.
+// The least effort that finishes a route from some point, if caps lock is off there and if it's on.
+data Remaining { caps_off: Effort, caps_on: Effort }
+
+fn Remaining.starting(self, is_caps_on: Bool) -> Effort {
+  if is_caps_on { @caps_on } else { @caps_off }
+}
+
+// Returns the easiest keystrokes that give these symbols, or none if one of them is on no key.
+// Pressing caps lock before it's needed may save a shift, so this has to look ahead.
 fn KeyFinder.route(self, symbols: [Symbol]) -> List<Keystroke>? {
+  remaining = try @look_ahead(symbols)
   var route = List<Keystroke>(), is_caps_on = false
-  for symbol in symbols {
-    if not @keystrokes.has((symbol, is_caps_on)) {
+  for at, symbol in symbols {
+    if @effort_by_key(symbol, is_caps_on, remaining[at + 1]) != remaining[at].starting(is_caps_on) {
       route.push(:caps_lock)
       is_caps_on = not is_caps_on
     }
 
-    route.push(try @keystrokes.get((symbol, is_caps_on)))
+    route.push(@keystrokes[(symbol, is_caps_on)])
   }
 
   if is_caps_on { route.push(:caps_lock) }
   route
+}
+
+// Returns what remains before each symbol, and after the last.
+fn KeyFinder.look_ahead(self, symbols: [Symbol]) -> List<Remaining>? {
+  var remaining = List.filled(symbols.size + 1, Remaining { caps_off: (0, 0), caps_on: (1, 0) })
+  for at in reverse 0..symbols.size {
+    off = @effort_by_key(symbols[at], false, remaining[at + 1])
+    on = @effort_by_key(symbols[at], true, remaining[at + 1])
+    remaining[at] = Remaining { caps_off: try easier(off, on), caps_on: try easier(on, off) }
+  }
+
+  remaining
+}
+
+// Returns the effort of giving a symbol with caps lock as it is, and then finishing the route.
+fn KeyFinder.effort_by_key(self, symbol: Symbol, is_caps_on: Bool, after: Remaining) -> Effort? {
+  one_more(try @keystrokes.get((symbol, is_caps_on)), after.starting(is_caps_on))
+}
+
+// Chooses between leaving caps lock as it is, and pressing it first.
+fn easier(as_it_is: Effort?, once_pressed: Effort?) -> Effort? {
+  pressing = one_more(:caps_lock, once_pressed else return as_it_is)
+  if as_it_is is some(leaving) and leaving <= pressing { leaving } else { pressing }
 }

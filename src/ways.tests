@@ -1,7 +1,7 @@
 import random
-import ./accents { Sequence }
 import ./helpers { sequence, tables_of }
 import ./layout { Tables }
+import ./model { Keyboard }
 
 fn spelled_ways(tables: Tables) -> List<Text> {
   find(Layout(tables)).map(way => keys.spell_keystrokes(way.keystrokes))
@@ -31,6 +31,24 @@ test "a capital that's on no key is reached by caps lock, which is turned off ag
   expect spelled_ways(tables) == ["caps D01 caps", "D02 caps D01 caps", "D02 D01 caps D01 caps D01"]
 }
 
+test "caps lock is pressed early if that saves a shift, and otherwise as late as it can be" {
+  sequences = [
+    sequence("dead:^ A İ", 'x'),
+    sequence("dead:^ İ a i", 'y'),
+    sequence("dead:^ a İ", 'z'),
+  ]
+  expect spelled_ways(tables_of(["dead:^", "a A", "i"], "aA iİ", sequences, required: "xyz"))
+    == ["D01 caps D02 D03 caps", "D01 caps D03 caps D02 D03", "D01 D02 caps D03 caps"]
+}
+
+test "of a key and a sequence, or two sequences, with as many keystrokes, the easier is chosen" {
+  (easy, hard) = (sequence("dead:^ a", 'x'), sequence("dead:^ A", 'x'))
+  expect spelled_ways(tables_of(["dead:^", "a A"], "", each([easy, hard], [hard, easy]), "x"))
+    == ["D01 D02"]
+  expect spelled_ways(tables_of(["dead:^", "a i"], "iİ", [sequence("dead:^ a a", 'İ')], "İ"))
+    == ["D01 D02 D02"]
+}
+
 test "every missing letter is named, and an I doesn't do for an İ" {
   expect spelled_ways(tables_of(["i I"], pairs: "iI", required: "ıiIİ")) fails Untypeable {
     chars: ['ı', 'İ'],
@@ -56,59 +74,68 @@ test "the check rejects a way that's wrong, missing or leaves something behind" 
   expect not cover_alphabet(layout, [Way { char: 'a', keystrokes: helpers.keystrokes_of(wrong) }])
 }
 
-const letters = "iİıI^xyz"
-
-// Makes a layout of two keys from so few symbols that they often meet.
-fn random_tables(seed: u64) -> Tables {
-  var rng = random.new(seed), row = List<Text>(), sequences = List<Sequence>()
-  words = ["dead:^", "dead:´", "i", "İ", "ı", "I", "^"]
-  for _ in 0..2 {
-    row.push(List.filled_by(1 + rng.below(4), _ => words[rng.below(7)]).join(" "))
-  }
-
-  for _ in 0..rng.below(12) {
-    rest = List.filled_by(1 + rng.below(3), _ => words[rng.below(7)]).join(" ")
-    added = sequence("{words[rng.below(2)]} {rest}", letters.char_list()[rng.below(8)])
-    clashes = sequences.any(known => {
-      known.symbols.starts_with(added.symbols) or added.symbols.starts_with(known.symbols)
-    })
-
-    if not clashes { sequences.push(added) }
-  }
-
-  tables_of(row.map(levels => levels[..]), ["", "iI", "iİ ıI", "iİ"][rng.below(4)], sequences)
+fn modifiers_in(keystrokes: [Keystroke]) -> Int {
+  spelled = keys.spell_keystrokes(keystrokes)
+  spelled.count("shift") + spelled.count("altgr")
 }
 
-// Tries every run of keystrokes, shortest first, knowing nothing of how ways are found.
-fn fewest_keystrokes(layout: Layout) -> Map<Char, Int> {
-  var choices: List<Keystroke> = [:caps_lock]
-  for level in Level.all { choices.extend([:key(13, level), :key(14, level)]) }
+// Tries every run of keystrokes on the plain keyboard, shortest first, knowing nothing of how ways
+// are found. Returns the fewest keystrokes for each character, and the fewest modifiers among
+// those.
+fn least_efforts(tables: Tables) -> Map<Char, (Int, Int)> {
+  choices = model.keystrokes_on(tables).map(keystroke => (keystroke, modifiers_in([keystroke])))
+  var least = Map<Char, (Int, Int)>(), seen = Set<Keyboard>(), count = 0
+  var reached = Map.of_pairs([(Keyboard {}, 0)])
+  while not reached.is_empty() {
+    seen.extend(reached.keys())
+    var next = Map<Keyboard, Int>()
+    for before, held in reached {
+      if before.typed is [char] and before == Keyboard { typed: [char] } {
+        least[char] = (count, held)
+      }
 
-  var fewest = Map<Char, Int>(), seen = Set.of([Typing {}]), pending = Deque<(Typing, Int)>()
-  pending.push_back((Typing {}, 0))
-  while pending.pop_front() is some((before, count)) {
-    if before.typed is [char] and before == Typing { typed: [char] } { fewest[char] = count }
-    for keystroke in choices {
-      var after = copy before
-      after.press(layout, keystroke)
-      if after.typed.size <= 1 and not seen.has(after) {
-        seen.add(after)
-        pending.push_back((after, count + 1))
+      for (keystroke, modifiers) in choices {
+        var after = copy before
+        after.press(tables, keystroke)
+        if after.typed.size > 1 or seen.has(after) { continue }
+        edit fewest = next.get_or_insert(after, held + modifiers)
+        fewest = min(fewest, held + modifiers)
       }
     }
+
+    reached = next
+    count += 1
   }
 
-  fewest
+  least
 }
 
-test "a letter is refused only if nothing types it, and no way is shorter" (seed: u64) {
-  tables = random_tables(seed)
-  fewest = fewest_keystrokes(Layout(tables))
-  for char in letters.chars {
+fn expect_best_ways(tables: Tables) {
+  least = least_efforts(tables)
+  for char in model.letters.chars {
     layout = Layout(Tables { ..tables, required: [char] })
-    match fewest.get(char) {
-      some(count) => expect find(layout)[0].keystrokes.size == count
-      none => expect find(layout) fails Untypeable { chars: [char] }
+    best = least.get(char) else {
+      expect find(layout) fails Untypeable { chars: [char] }
+      continue
     }
+
+    keystrokes = find(layout)[0].keystrokes
+    expect (keystrokes.size, modifiers_in(keystrokes)) == best
+
+    var keyboard = Keyboard {}
+    for keystroke in keystrokes { keyboard.press(tables, keystroke) }
+    expect keyboard == Keyboard { typed: [char] }
   }
+}
+
+test "a letter is refused only if nothing types it, and no way is shorter or easier" (seed: u64) {
+  var rng = random.new(seed)
+  expect_best_ways(model.random_tables(edit rng))
+}
+
+test "caps lock is pressed wherever in a sequence it saves the most modifiers" {
+  // Only caps lock gives İ, only its absence gives i, and a and A are a shift apart either way.
+  symbols = ["a", "A", "i", "İ"]
+  rest = "{symbols[each(0..4)]} {symbols[each(0..4)]} {symbols[each(0..4)]}"
+  expect_best_ways(tables_of(["dead:^", "a A", "i"], "aA iİ", [sequence("dead:^ {rest}", 'x')]))
 }
