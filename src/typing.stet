@@ -3,6 +3,7 @@ import ./accents { Accents }
 import ./keys { Keystroke }
 import ./layout { Layout }
 import ./symbols { Symbol }
+import ./typing_rules { Page, chars_of }
 
 pub data Typing {
   typed: List<Char> = [],
@@ -15,6 +16,8 @@ pub fn Typing.text(self) -> Text {
   for char in @typed { text.push_char(char) }
   text
 }
+
+pub spec fn Typing.page(self) -> Page { Page { typed: @typed, waiting: @waiting } }
 
 // Presses the keys in turn, starting with caps lock off and no accent waiting.
 pub fn replay(layout: Layout, keystrokes: [Keystroke]) -> Typing {
@@ -36,6 +39,12 @@ pub fn Typing.press(edit self, layout: Layout, keystroke: Keystroke) {
     @typed == old @typed and @waiting == old @waiting
   }
 
+  // It's typed or left waiting just as the rule says.
+  claim if keystroke is :key(position, level)
+      and layout.symbol_at(position, level, @is_caps_on) is some(symbol) {
+    @page() == (old self).page().after(symbol, layout.tables.sequences)
+  }
+
   // With no accent waiting, an ordinary key types what it gives.
   claim if (old @waiting).is_empty()
       and keystroke is :key(position, level)
@@ -52,8 +61,6 @@ pub fn Typing.press(edit self, layout: Layout, keystroke: Keystroke) {
   }
 }
 
-spec fn chars_of(symbols: [Symbol]) -> [Char] { symbols.map(symbol => symbol.char) }
-
 // If `symbol` completes a sequence, that types its character and nothing else. Otherwise nothing is
 // lost, repeated or reordered: it's all typed, or still waiting.
 spec fn is_accounted_for(symbol: Symbol, accents: Accents, earlier: Typing, later: Typing) -> Bool {
@@ -69,6 +76,7 @@ spec fn is_accounted_for(symbol: Symbol, accents: Accents, earlier: Typing, late
 
 fn Typing.enter(edit self, accents: Accents, symbol: Symbol) {
   claim is_accounted_for(symbol, accents, old self, self)
+  claim @page() == (old self).page().after(symbol, accents.sequences)
 
   @waiting.push(symbol)
   match accents.progress(@waiting) {
