@@ -3,7 +3,7 @@ import ./accents { Accents }
 import ./keys { Keystroke }
 import ./layout { Layout }
 import ./symbols { Symbol }
-import ./typing_rules { Page, chars_of }
+import ./typing_rules { Page, chars_of, leaves_caps_on, may_wait, page_of, symbols_given }
 
 pub data Typing {
   typed: List<Char> = [],
@@ -12,6 +12,8 @@ pub data Typing {
 }
 
 pub fn Typing.text(self) -> Text {
+  claim result.char_list() == @typed
+
   var text = ""
   for char in @typed { text.push_char(char) }
   text
@@ -21,8 +23,34 @@ pub spec fn Typing.page(self) -> Page { Page { typed: @typed, waiting: @waiting 
 
 // Presses the keys in turn, starting with caps lock off and no accent waiting.
 pub fn replay(layout: Layout, keystrokes: [Keystroke]) -> Typing {
+  spec given = symbols_given(layout, keystrokes)
+  spec sequences = layout.tables.sequences
+  claim result.page() == page_of(given, sequences)
+  claim result.is_caps_on == leaves_caps_on(keystrokes)
+
+  // Over the whole line, nothing that a key gave is lost, repeated or moved, and nothing is added.
+  claim result.page().accounts_for(given, sequences)
+
+  // No letter is left waiting unless a sequence could still take it.
+  claim may_wait(result.waiting, sequences)
+
+  // A line with no dead key types just what its keys give.
+  claim if (every symbol in given { not symbol.is_dead }) { result.typed == chars_of(given) }
+
   var typing = Typing {}
-  for keystroke in keystrokes { typing.press(layout, keystroke) }
+  for at, keystroke in keystrokes {
+    invariant typing.page() == page_of(symbols_given(layout, keystrokes[..at]), sequences)
+    invariant typing.is_caps_on == leaves_caps_on(keystrokes[..at])
+
+    typing.press(layout, keystroke)
+  }
+
+  proof {
+    typing_rules.nothing_is_lost(given, sequences)
+    typing_rules.only_accents_wait(given, sequences)
+    typing_rules.letters_type_themselves(given, sequences)
+  }
+
   typing
 }
 

@@ -1,5 +1,7 @@
 // What keystrokes ought to type, for claims to refer to. None of this is in the built program.
 import ./accents { Sequence }
+import ./keys { Keystroke }
+import ./layout { Layout }
 import ./symbols { Symbol }
 
 // What has been typed, and what's waiting.
@@ -23,8 +25,105 @@ pub spec fn Page.after(self, symbol: Symbol, sequences: [Sequence]) -> Page {
 // More symbols could make these into a sequence.
 pub spec fn is_begun(pressed: [Symbol], sequences: [Sequence]) -> Bool {
   any sequence in sequences {
-    sequence.symbols.starts_with(pressed) and sequence.symbols != pressed
+    pressed.is_prefix_of(sequence.symbols) and sequence.symbols != pressed
   }
 }
 
 pub spec fn chars_of(symbols: [Symbol]) -> [Char] { symbols.map(symbol => symbol.char) }
+
+// Caps lock is off when a line begins.
+pub spec fn leaves_caps_on(line: [Keystroke]) -> Bool {
+  line.count(keystroke => keystroke is :caps_lock) % 2 == 1
+}
+
+// What a line's keys give, in order, before any accent is added.
+pub spec fn symbols_given(layout: Layout, line: [Keystroke]) -> [Symbol] {
+  last = line.last() else return []
+  earlier = line[..line.size - 1]
+  if last is :key(position, level)
+      and layout.symbol_at(position, level, leaves_caps_on(earlier)) is some(symbol) {
+    symbols_given(layout, earlier) + [symbol]
+  } else {
+    symbols_given(layout, earlier)
+  }
+}
+
+// The page that symbols make, starting from an empty one.
+pub spec fn page_of(symbols: [Symbol], sequences: [Sequence]) -> Page {
+  last = symbols.last() else return Page {}
+  page_of(symbols[..symbols.size - 1], sequences).after(last, sequences)
+}
+
+// The symbols can be cut into pieces, one for each character in turn, with none left over. A piece
+// is a whole sequence that gives its character, or is that character itself.
+pub spec fn spell(symbols: [Symbol], chars: [Char], sequences: [Sequence]) -> Bool {
+  decreases chars.size
+
+  char = chars.last() else return symbols.is_empty()
+  last = symbols.last() else return false
+  earlier = chars[..chars.size - 1]
+  (last.char == char and spell(symbols[..symbols.size - 1], earlier, sequences))
+    or any sequence in sequences {
+      sequence.char == char
+        and ends_in(symbols, sequence.symbols)
+        and spell(symbols[..symbols.size - sequence.symbols.size], earlier, sequences)
+    }
+}
+
+spec fn ends_in(symbols: [Symbol], ending: [Symbol]) -> Bool {
+  ending.size <= symbols.size and symbols[symbols.size - ending.size..] == ending
+}
+
+// The symbols end with what's waiting, and all those before it spell what has been typed.
+pub spec fn Page.accounts_for(self, symbols: [Symbol], sequences: [Sequence]) -> Bool {
+  ends_in(symbols, @waiting) and spell(symbols[..symbols.size - @waiting.size], @typed, sequences)
+}
+
+pub proof fn nothing_is_lost(symbols: [Symbol], sequences: [Sequence]) {
+  claim page_of(symbols, sequences).accounts_for(symbols, sequences)
+
+  if symbols.last() is some(last) {
+    earlier = symbols[..symbols.size - 1]
+    nothing_is_lost(earlier, sequences)
+    page = page_of(earlier, sequences)
+    done = earlier[..earlier.size - page.waiting.size]
+    pressed = page.waiting + [last]
+    prove earlier == done + page.waiting
+    prove symbols == done + pressed
+    typed_as_they_look(done, page.typed, page.waiting, sequences)
+    typed_as_they_look(done, page.typed, pressed, sequences)
+    if sequences.first_where(sequence => sequence.symbols == pressed) is some(complete) {
+      typed_as_one(done, page.typed, complete, sequences)
+    }
+  }
+}
+
+proof fn typed_as_one(done: [Symbol], typed: [Char], sequence: Sequence, sequences: [Sequence]) {
+  require spell(done, typed, sequences), sequences.has(sequence)
+  claim spell(done + sequence.symbols, typed + [sequence.char], sequences)
+}
+
+proof fn typed_as_they_look(done: [Symbol], typed: [Char], more: [Symbol], sequences: [Sequence]) {
+  require spell(done, typed, sequences)
+  claim spell(done + more, typed + chars_of(more), sequences)
+
+  if not more.is_empty() {
+    typed_as_they_look(done, typed, more[..more.size - 1], sequences)
+  }
+}
+
+// Whatever waits is a dead key, alone or with the part of a sequence that has followed it.
+pub spec fn may_wait(waiting: [Symbol], sequences: [Sequence]) -> Bool {
+  first = waiting.first() else return true
+  first.is_dead and (waiting.size == 1 or is_begun(waiting, sequences))
+}
+
+pub proof fn only_accents_wait(symbols: [Symbol], sequences: [Sequence]) {
+  claim may_wait(page_of(symbols, sequences).waiting, sequences)
+}
+
+pub proof fn letters_type_themselves(symbols: [Symbol], sequences: [Sequence]) {
+  claim if (every symbol in symbols { not symbol.is_dead }) {
+    page_of(symbols, sequences) == Page { typed: chars_of(symbols) }
+  }
+}
