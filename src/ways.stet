@@ -3,10 +3,13 @@
 // A way types its character and nothing else, and leaves the keyboard as it found it. An accent
 // that fits nothing types two characters or more, so a way is one ordinary symbol or one whole
 // sequence, along with the presses of caps lock that those symbols need.
-import ./keys { Keystroke, Level }
+part proofs/ways
+
+import ./keys { Keystroke, Level, Position }
 import ./layout { Layout }
 import ./symbols { Symbol }
 import ./typing { Typing }
+import ./typing_rules { leaves_caps_on, symbols_given }
 
 pub data Way { char: Char, keystrokes: List<Keystroke> }
 
@@ -61,7 +64,21 @@ fn keep_shorter(
 // The number of keystrokes and then, to settle ties, of modifiers.
 type Effort = (Int, Int)
 
+spec fn effort_of(line: [Keystroke]) -> (Int, Int) {
+  (line.size, line.sum(keystroke => modifiers_held(keystroke)))
+}
+
+spec fn modifiers_held(keystroke: Keystroke) -> Int {
+  match keystroke {
+    :caps_lock | :key(_, :plain) => 0
+    :key(_, :shift) | :key(_, :altgr) => 1
+    :key(_, :shift_altgr) => 2
+  }
+}
+
 fn effort(keystrokes: [Keystroke]) -> Effort {
+  claim result == effort_of(keystrokes)
+
   (keystrokes.size, keystrokes.sum(keystroke => keystroke.modifier_count()))
 }
 
@@ -71,12 +88,40 @@ fn one_more(keystroke: Keystroke, rest: Effort) -> Effort {
 
 // The keystroke with the fewest modifiers that gives each symbol, with caps lock off and with it
 // on.
-type KeyFinder { keystrokes: Map<(Symbol, Bool), Keystroke> }
+type KeyFinder { keystrokes: KeyIndex, layout: ProofOnly<Layout> }
+  claim are_right(@keystrokes, @layout)
+  claim every level: Level {
+    cover_level(@keystrokes, @layout, level, keys.position_count)
+  }
+
+type KeyIndex = Map<(Symbol, Bool), Keystroke>
 
 fn KeyFinder.new(layout: Layout) -> KeyFinder {
-  var keystrokes = Map<(Symbol, Bool), Keystroke>()
-  for level in Level.all {
+  claim identical(result.layout, layout)
+
+  var keystrokes = KeyIndex()
+  for done, level in Level.all {
+    invariant are_right(keystrokes, layout)
+    invariant every _, known in keystrokes { modifiers_held(known) <= (done + 1) / 2 }
+    invariant every earlier: Level {
+      if Int(earlier) < done {
+        cover_level(keystrokes, layout, earlier, keys.position_count)
+      }
+    }
+
     for position in 0..keys.position_count {
+      invariant are_right(keystrokes, layout)
+      invariant every _, known in keystrokes {
+        modifiers_held(known) <= modifiers_held(:key(0, level))
+      }
+
+      invariant cover_level(keystrokes, layout, level, position)
+      invariant every earlier: Level {
+        if Int(earlier) < done {
+          cover_level(keystrokes, layout, earlier, keys.position_count)
+        }
+      }
+
       for is_caps_on in [false, true] {
         symbol = layout.symbol_at(position, level, is_caps_on) else continue
         if not keystrokes.has((symbol, is_caps_on)) {
@@ -86,7 +131,7 @@ fn KeyFinder.new(layout: Layout) -> KeyFinder {
     }
   }
 
-  KeyFinder { keystrokes }
+  KeyFinder { keystrokes, layout: proof_only(layout) }
 }
 
 // The least effort that finishes a route from some point, if caps lock is off there and if it's on.
@@ -96,28 +141,63 @@ fn Remaining.starting(self, is_caps_on: Bool) -> Effort {
   if is_caps_on { @caps_on } else { @caps_off }
 }
 
+// The line's keys give just these symbols, and it leaves caps lock off.
+spec fn gives(layout: Layout, line: [Keystroke], symbols: [Symbol]) -> Bool {
+  symbols_given(layout, line) == symbols and not leaves_caps_on(line)
+}
+
 // Returns the easiest keystrokes that give these symbols, or none if one of them is on no key.
 // Pressing caps lock before it's needed may save a shift, so this has to look ahead.
 fn KeyFinder.route(self, symbols: [Symbol]) -> List<Keystroke>? {
+  claim if result is some(found) { gives(@layout, found, symbols) }
+  claim every line: List<Keystroke> {
+    if gives(@layout, line, symbols) {
+      result is some(found) and effort_of(found) <= effort_of(line)
+    }
+  }
+
+  prove every line: List<Keystroke> {
+    if gives(@layout, line, symbols) { @has_keys_for(symbols) }
+  } by {
+    what_is_given_has_keys(self, line)
+  }
+
   remaining = try @look_ahead(symbols)
   var route = List<Keystroke>(), is_caps_on = false
   for at, symbol in symbols {
+    invariant symbols_given(@layout, route) == symbols[..at] and leaves_caps_on(route) == is_caps_on
+    invariant added(effort_of(route), remaining[at].starting(is_caps_on)) == remaining[0].caps_off
+
     if @effort_by_key(symbol, is_caps_on, remaining[at + 1]) != remaining[at].starting(is_caps_on) {
+      proof one_keystroke_more(@layout, route, :caps_lock)
       route.push(:caps_lock)
       is_caps_on = not is_caps_on
     }
 
+    proof one_keystroke_more(@layout, route, @keystrokes[(symbol, is_caps_on)])
     route.push(@keystrokes[(symbol, is_caps_on)])
   }
 
+  proof one_keystroke_more(@layout, route, :caps_lock)
   if is_caps_on { route.push(:caps_lock) }
+
+  prove every line: List<Keystroke> {
+    if gives(@layout, line, symbols) { effort_of(route) <= effort_of(line) }
+  } by {
+    no_line_beats_the_plan(self, symbols, remaining, line)
+  }
+
   route
 }
 
 // Returns what remains before each symbol, and after the last.
 fn KeyFinder.look_ahead(self, symbols: [Symbol]) -> List<Remaining>? {
+  claim if result is some(plan) { @is_plan(symbols, plan, 0) } else { not @has_keys_for(symbols) }
+
   var remaining = List.filled(symbols.size + 1, Remaining { caps_off: (0, 0), caps_on: (1, 0) })
   for at in reverse 0..symbols.size {
+    invariant @is_plan(symbols, remaining, at)
+
     off = @effort_by_key(symbols[at], false, remaining[at + 1])
     on = @effort_by_key(symbols[at], true, remaining[at + 1])
     remaining[at] = Remaining { caps_off: try easier(off, on), caps_on: try easier(on, off) }

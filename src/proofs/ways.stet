@@ -1,0 +1,128 @@
+// Why no way is easier than the one that's found.
+part of ways
+
+// Each keystroke gives the symbol that it's listed under.
+spec fn are_right(index: KeyIndex, layout: Layout) -> Bool {
+  every wanted, keystroke in index {
+    keystroke is :key(position, level) and layout.symbol_at(position, level, wanted.1) == wanted.0
+  }
+}
+
+// Whatever the first `count` keys give at this level is listed, with no more modifiers than that.
+spec fn cover_level(index: KeyIndex, layout: Layout, level: Level, count: Int) -> Bool {
+  every position: Position {
+    if position < count {
+      covers(index, layout, position, level, false) and covers(index, layout, position, level, true)
+    }
+  }
+}
+
+spec fn covers(
+  index: KeyIndex,
+  layout: Layout,
+  position: Position,
+  level: Level,
+  is_caps_on: Bool,
+) -> Bool {
+  symbol = layout.symbol_at(position, level, is_caps_on) else return true
+  index.get((symbol, is_caps_on)) is some(known)
+    and modifiers_held(known) <= modifiers_held(:key(position, level))
+}
+
+spec fn KeyFinder.has_keys_for(self, symbols: [Symbol]) -> Bool {
+  every symbol in symbols {
+    @keystrokes.has((symbol, false)) or @keystrokes.has((symbol, true))
+  }
+}
+
+proof fn what_is_given_has_keys(finder: KeyFinder, line: [Keystroke]) {
+  claim finder.has_keys_for(symbols_given(finder.layout, line))
+
+  if line.last() is some(last) {
+    what_is_given_has_keys(finder, line[..line.size - 1])
+    if last is :key(position, level) {
+      prove covers(
+        finder.keystrokes,
+        finder.layout,
+        position,
+        level,
+        leaves_caps_on(line[..line.size - 1]),
+      )
+    }
+  }
+}
+
+spec fn added(one: (Int, Int), other: (Int, Int)) -> (Int, Int) {
+  (one.0 + other.0, one.1 + other.1)
+}
+
+// `plan` has the least effort that remains before each symbol from `first` on.
+spec fn KeyFinder.is_plan(self, symbols: [Symbol], plan: [Remaining], first: Size) -> Bool {
+  plan.size == symbols.size + 1
+    and plan[symbols.size] == Remaining { caps_off: (0, 0), caps_on: (1, 0) }
+    and every at in first..symbols.size {
+      @is_least(symbols[at], false, plan[at], plan[at + 1])
+        and @is_least(symbols[at], true, plan[at], plan[at + 1])
+    }
+}
+
+// What remains `here` is the lesser of two: the symbol's key next, or caps lock and then its key.
+spec fn KeyFinder.is_least(
+  self,
+  symbol: Symbol,
+  is_caps_on: Bool,
+  here: Remaining,
+  next: Remaining,
+) -> Bool {
+  least = here.starting(is_caps_on)
+  by_caps_lock = added((1, 0), here.starting(not is_caps_on))
+  as_it_is = @by_key(symbol, is_caps_on, next)
+  least <= by_caps_lock
+    and (if as_it_is is some(needed) { least <= needed })
+    and (as_it_is == least
+      or (least == by_caps_lock
+        and @by_key(symbol, not is_caps_on, next) == here.starting(not is_caps_on)))
+}
+
+spec fn KeyFinder.by_key(self, symbol: Symbol, is_caps_on: Bool, next: Remaining) -> (Int, Int)? {
+  keystroke = try @keystrokes.get((symbol, is_caps_on))
+  added((1, modifiers_held(keystroke)), next.starting(is_caps_on))
+}
+
+proof fn one_keystroke_more(layout: Layout, line: [Keystroke], keystroke: Keystroke) {
+  claim effort_of(line + [keystroke]) == added(effort_of(line), (1, modifiers_held(keystroke)))
+  claim (leaves_caps_on(line + [keystroke]) != leaves_caps_on(line)) == (keystroke is :caps_lock)
+  claim symbols_given(layout, line + [keystroke])
+    == if keystroke is :key(position, level)
+        and layout.symbol_at(position, level, leaves_caps_on(line)) is some(symbol) {
+          symbols_given(layout, line) + [symbol]
+        } else {
+          symbols_given(layout, line)
+        }
+}
+
+// No keystroke lowers what remains by more than it costs. So however a line sets about giving the
+// symbols, what it has cost and what remains add up to no less than the plan did at the start.
+proof fn no_line_beats_the_plan(
+  finder: KeyFinder,
+  symbols: [Symbol],
+  plan: [Remaining],
+  line: [Keystroke],
+) {
+  require finder.is_plan(symbols, plan, 0)
+
+  spec given = symbols_given(finder.layout, line)
+  claim if given.is_prefix_of(symbols) {
+    plan[0].caps_off <= added(effort_of(line), plan[given.size].starting(leaves_caps_on(line)))
+  }
+
+  if line.last() is some(last) {
+    earlier = line[..line.size - 1]
+    no_line_beats_the_plan(finder, symbols, plan, earlier)
+    one_keystroke_more(finder.layout, earlier, last)
+    prove line == earlier + [last]
+    if last is :key(position, level) {
+      prove covers(finder.keystrokes, finder.layout, position, level, leaves_caps_on(earlier))
+    }
+  }
+}
