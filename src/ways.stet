@@ -5,11 +5,12 @@
 // sequence, along with the presses of caps lock that those symbols need.
 part proofs/ways
 
+import ./accents { Sequence }
 import ./keys { Keystroke, Level, Position }
 import ./layout { Layout }
 import ./symbols { Symbol }
 import ./typing { Typing }
-import ./typing_rules { leaves_caps_on, symbols_given }
+import ./typing_rules { Page, leaves_caps_on, page_of, symbols_given }
 
 pub data Way { char: Char, keystrokes: List<Keystroke> }
 
@@ -22,8 +23,36 @@ pub fn cover_alphabet(layout: Layout, ways: [Way]) -> Bool {
     and ways.all(way => typing.replay(layout, way.keystrokes) == Typing { typed: [way.char] })
 }
 
+// The line types this character and nothing else, and leaves the keyboard as it found it.
+pub spec fn types_just(layout: Layout, line: [Keystroke], char: Char) -> Bool {
+  page_of(symbols_given(layout, line), layout.tables.sequences) == Page { typed: [char] }
+    and not leaves_caps_on(line)
+}
+
+pub spec fn can_type(layout: Layout, char: Char) -> Bool {
+  any line: List<Keystroke> { types_just(layout, line, char) }
+}
+
+// No other way has fewer keystrokes, or as many with fewer modifiers.
+spec fn is_best_way(layout: Layout, way: [Keystroke], char: Char) -> Bool {
+  types_just(layout, way, char) and every line: List<Keystroke> {
+    if types_just(layout, line, char) { effort_of(way) <= effort_of(line) }
+  }
+}
+
 pub fn find(layout: Layout) -> List<Way> {
   claim if succeeds { cover_alphabet(layout, result) }
+  claim if succeeds {
+    every way in result { is_best_way(layout, way.keystrokes, way.char) }
+  }
+
+  // A layout is refused only for letters that no keystrokes type, and all of those are named.
+  claim succeeds == every char in layout.tables.required { can_type(layout, char) }
+  claim if fails missing {
+    every char: Char {
+      missing.chars.has(char) == (layout.tables.required.has(char) and not can_type(layout, char))
+    }
+  }
 
   shortest = shortest_ways(layout)
   missing = layout.tables.required.filter(char => not shortest.has(char))
@@ -36,16 +65,50 @@ pub fn find(layout: Layout) -> List<Way> {
 
 // Returns a shortest way for every character that the layout can type.
 fn shortest_ways(layout: Layout) -> Map<Char, List<Keystroke>> {
+  claim every char, way in result { is_best_way(layout, way, char) }
+  claim every char: Char {
+    if can_type(layout, char) { result.has(char) }
+  }
+
   finder = KeyFinder(layout)
   var shortest = Map<Char, List<Keystroke>>()
   for (symbol, _), _ in finder.keystrokes {
+    invariant all_work(shortest, layout)
+    invariant every tried, _ in finder.keystrokes {
+      if not _rest.has(tried) and not tried.0.is_dead {
+        is_no_worse(shortest, layout, tried.0.char, [tried.0])
+      }
+    }
+
     if not symbol.is_dead {
+      proof what_types_one_character([symbol], symbol.char, layout.tables.sequences)
       keep_shorter(edit shortest, symbol.char, finder.route([symbol]))
     }
   }
 
-  for sequence in layout.tables.sequences {
+  for at, sequence in layout.tables.sequences {
+    invariant all_work(shortest, layout)
+    invariant every tried, _ in finder.keystrokes {
+      if not tried.0.is_dead { is_no_worse(shortest, layout, tried.0.char, [tried.0]) }
+    }
+
+    invariant every tried in layout.tables.sequences[..at] {
+      is_no_worse(shortest, layout, tried.char, tried.symbols)
+    }
+
+    proof what_types_one_character(sequence.symbols, sequence.char, layout.tables.sequences)
     keep_shorter(edit shortest, sequence.char, finder.route(sequence.symbols))
+  }
+
+  prove every char: Char {
+    every line: List<Keystroke> {
+      if types_just(layout, line, char) {
+        shortest.get(char) is some(way) and effort_of(way) <= effort_of(line)
+      }
+    }
+  } by {
+    what_types_one_character(symbols_given(layout, line), char, layout.tables.sequences)
+    what_is_given_has_keys(finder, line)
   }
 
   shortest

@@ -126,3 +126,52 @@ proof fn no_line_beats_the_plan(
     }
   }
 }
+
+spec fn all_work(ways: Map<Char, List<Keystroke>>, layout: Layout) -> Bool {
+  every char, way in ways { types_just(layout, way, char) }
+}
+
+// The way that's known for `char` is as easy as any line that gives these symbols.
+spec fn is_no_worse(
+  ways: Map<Char, List<Keystroke>>,
+  layout: Layout,
+  char: Char,
+  symbols: [Symbol],
+) -> Bool {
+  every line: List<Keystroke> {
+    if gives(layout, line, symbols) {
+      ways.get(char) is some(way) and effort_of(way) <= effort_of(line)
+    }
+  }
+}
+
+// One character is typed by its own ordinary symbol or by a whole sequence, and by nothing else.
+proof fn what_types_one_character(symbols: [Symbol], char: Char, sequences: [Sequence]) {
+  require accents.is_unambiguous(sequences)
+  claim (page_of(symbols, sequences) == Page { typed: [char] })
+    == (symbols == [Symbol { char }]
+      or any sequence in sequences { sequence.symbols == symbols and sequence.char == char })
+
+  if not symbols.is_empty() {
+    earlier = symbols[..symbols.size - 1]
+    all_waits_until_something_is_typed(earlier, sequences)
+    prove symbols == earlier + [symbols[symbols.size - 1]]
+    if sequences.find_where(sequence => sequence.symbols == symbols) is some(at) {
+      a_beginning_waits(sequences, at, earlier.size)
+    }
+  }
+}
+
+proof fn all_waits_until_something_is_typed(symbols: [Symbol], sequences: [Sequence]) {
+  spec page = page_of(symbols, sequences)
+  claim if page.typed.is_empty() { page.waiting == symbols }
+}
+
+proof fn a_beginning_waits(sequences: [Sequence], at: Size, count: Size) {
+  require accents.is_unambiguous(sequences), at < sequences.size, count < sequences[at].symbols.size
+
+  spec beginning = sequences[at].symbols[..count]
+  claim page_of(beginning, sequences) == Page { waiting: beginning }
+
+  if count > 0 { a_beginning_waits(sequences, at, count - 1) }
+}
