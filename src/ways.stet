@@ -19,6 +19,11 @@ pub data Untypeable { chars: List<Char> }
 
 // Returns true if the ways are for the required characters, in order, and each one works.
 pub fn cover_alphabet(layout: Layout, ways: [Way]) -> Bool {
+  claim never panics
+  claim result
+    == (ways.map(way => way.char) == layout.tables.required
+      and every way in ways { types_just(layout, way.keystrokes, way.char) })
+
   ways.map(way => way.char) == layout.tables.required
     and ways.all(way => typing.replay(layout, way.keystrokes) == Typing { typed: [way.char] })
 }
@@ -41,6 +46,7 @@ spec fn is_best_way(layout: Layout, way: [Keystroke], char: Char) -> Bool {
 }
 
 pub fn find(layout: Layout) -> List<Way> {
+  claim never panics  // So the check below, which replays each way, always passes.
   claim if succeeds { cover_alphabet(layout, result) }
   claim if succeeds {
     every way in result { is_best_way(layout, way.keystrokes, way.char) }
@@ -63,8 +69,24 @@ pub fn find(layout: Layout) -> List<Way> {
   ways
 }
 
+// Ways can be joined into words: each adds its character, and leaves the keyboard ready for the
+// next.
+pub proof fn ways_join(layout: Layout, line: [Keystroke], way: [Keystroke], char: Char) {
+  spec sequences = layout.tables.sequences
+  spec page = page_of(symbols_given(layout, line), sequences)
+
+  require page.waiting.is_empty(), not leaves_caps_on(line), types_just(layout, way, char)
+
+  claim page_of(symbols_given(layout, line + way), sequences) == Page { typed: page.typed + [char] }
+  claim not leaves_caps_on(line + way)
+
+  symbols_join(layout, line, way)
+  pages_join(symbols_given(layout, line), symbols_given(layout, way), sequences)
+}
+
 // Returns a shortest way for every character that the layout can type.
 fn shortest_ways(layout: Layout) -> Map<Char, List<Keystroke>> {
+  claim never panics
   claim every char, way in result { is_best_way(layout, way, char) }
   claim every char: Char {
     if can_type(layout, char) { result.has(char) }
@@ -212,6 +234,7 @@ spec fn gives(layout: Layout, line: [Keystroke], symbols: [Symbol]) -> Bool {
 // Returns the easiest keystrokes that give these symbols, or none if one of them is on no key.
 // Pressing caps lock before it's needed may save a shift, so this has to look ahead.
 fn KeyFinder.route(self, symbols: [Symbol]) -> List<Keystroke>? {
+  claim never panics
   claim if result is some(found) { gives(@layout, found, symbols) }
   claim every line: List<Keystroke> {
     if gives(@layout, line, symbols) {
@@ -256,10 +279,12 @@ fn KeyFinder.route(self, symbols: [Symbol]) -> List<Keystroke>? {
 // Returns what remains before each symbol, and after the last.
 fn KeyFinder.look_ahead(self, symbols: [Symbol]) -> List<Remaining>? {
   claim if result is some(plan) { @is_plan(symbols, plan, 0) } else { not @has_keys_for(symbols) }
+  claim if result is some(plan) { is_bounded(plan, 0) }
 
   var remaining = List.filled(symbols.size + 1, Remaining { caps_off: (0, 0), caps_on: (1, 0) })
   for at in reverse 0..symbols.size {
     invariant @is_plan(symbols, remaining, at)
+    invariant is_bounded(remaining, at)
 
     off = @effort_by_key(symbols[at], false, remaining[at + 1])
     on = @effort_by_key(symbols[at], true, remaining[at + 1])

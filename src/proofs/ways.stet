@@ -66,6 +66,18 @@ spec fn KeyFinder.is_plan(self, symbols: [Symbol], plan: [Remaining], first: Siz
     }
 }
 
+// A symbol takes two keystrokes and two modifiers at most, so no effort overflows.
+spec fn is_bounded(plan: [Remaining], first: Size) -> Bool {
+  every at in first..plan.size {
+    is_within(plan[at].caps_off, 2 * (plan.size - at))
+      and is_within(plan[at].caps_on, 2 * (plan.size - at))
+  }
+}
+
+spec fn is_within(counts: (Int, Int), limit: Int) -> Bool {
+  counts.0 <= limit and counts.1 <= limit
+}
+
 // What remains `here` is the lesser of two: the symbol's key next, or caps lock and then its key.
 spec fn KeyFinder.is_least(
   self,
@@ -174,4 +186,23 @@ proof fn a_beginning_waits(sequences: [Sequence], at: Size, count: Size) {
   claim page_of(beginning, sequences) == Page { waiting: beginning }
 
   if count > 0 { a_beginning_waits(sequences, at, count - 1) }
+}
+
+proof fn symbols_join(layout: Layout, line: [Keystroke], more: [Keystroke]) {
+  require not leaves_caps_on(line)
+  claim symbols_given(layout, line + more)
+    == symbols_given(layout, line) + symbols_given(layout, more)
+
+  if not more.is_empty() { symbols_join(layout, line, more[..more.size - 1]) }
+}
+
+proof fn pages_join(symbols: [Symbol], more: [Symbol], sequences: [Sequence]) {
+  spec first = page_of(symbols, sequences)
+  spec second = page_of(more, sequences)
+
+  require first.waiting.is_empty()
+
+  claim page_of(symbols + more, sequences) == Page { ..second, typed: first.typed + second.typed }
+
+  if not more.is_empty() { pages_join(symbols, more[..more.size - 1], sequences) }
 }
