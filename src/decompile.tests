@@ -1,5 +1,7 @@
+import random
 import ./accents { Sequence }
 import ./compiled
+import ./families
 import ./helpers { sequence, tables_of }
 import ./inheritance
 import ./keys { Level, Position }
@@ -55,4 +57,15 @@ test "what's decompiled compiles to the same bytes" (
   }
 
   expect compiled.encode(recompiled(tables)) == compiled.encode(tables)
+}
+
+test "a layout that changed what it inherited also compiles to the same bytes" (seed: u64) {
+  var rng = random.new(seed)
+  family = families.random_family(edit rng)
+  declarations = source.parse("a", family.map(member => member.source[..]).join("\n"))
+  for member in family {
+    if member.is_refused() { continue }
+    tables = inheritance.flatten(declarations, member.tables.name).tables
+    expect compiled.encode(recompiled(tables)) == compiled.encode(tables)
+  }
 }

@@ -1,3 +1,5 @@
+import random
+import ./families
 import ./helpers { sequence, tables_of }
 
 fn flattened(text: Str, name: Str? = none) -> Tables {
@@ -80,4 +82,26 @@ test "it has to be clear which layout is meant" {
   expect complaint("") == "the sources have no layout"
   expect complaint("layout a\nlayout b") == "choose one of a, b with --layout"
   expect complaint("layout a\nlayout b", "c") == "there is no layout `c`, only a, b"
+}
+
+// The order of the pairs and of the sequences isn't promised.
+fn in_order(tables: Tables) -> Tables {
+  Tables {
+    ..tables,
+    pairs: tables.pairs.sorted_by(pair => pair.small),
+    sequences: tables.sequences.sorted_by(sequence => sequence.symbols[..]),
+  }
+}
+
+test "each layout in a family is its parent, with its own lines applied" (seed: u64) {
+  var rng = random.new(seed)
+  family = families.random_family(edit rng)
+  text = family.map(member => member.source[..]).join("\n")
+  for member in family {
+    if member.is_refused() {
+      expect flattened(text, member.tables.name) fails Mistake { .. }
+    } else {
+      expect in_order(flattened(text, member.tables.name)) == in_order(member.tables)
+    }
+  }
 }
