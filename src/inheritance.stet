@@ -1,9 +1,10 @@
 // Flattens a layout and its ancestors into one.
 import ./accents { Sequence, Symbols }
+import ./inheritance_rules { char_after, is_made_by, is_paired_after, is_required_by, symbol_after }
 import ./layout { Layout, Levels, Name, Tables }
 import ./pairs { Pair }
-import ./source { Declaration, Mistake, Place, Statement }
-import ./keys
+import ./source { Declaration, Mistake, Place, Slots, Statement }
+import ./keys { Position }
 import ./symbols
 
 // The sources don't say which layout is meant.
@@ -81,26 +82,46 @@ data PlacedChar { char: Char, place: Place }
 // A layout as far as its ancestors' lines, and then its own, have been applied.
 type Draft {
   keys: [Levels; keys.position_count] = [layout.blank_key; keys.position_count],
-  pairs: Map<Char, Pair> = Map(),  // Each pair is here under both of its letters.
+  pairs: Map<Char, Pair> = Map(),
   sequences: Map<Symbols, PlacedChar> = Map(),
   required: Set<Char> = Set(),
+  applied: ProofOnly<List<Statement>> = proof_only([]),
+}
+  claim every position: Position {
+    every level in 0..keys.level_count {
+      @keys[position][level] == symbol_after(@applied, position, level)
+    }
+  }
+  claim is_under_both_letters(@pairs)
+  claim every pair: Pair {
+    (@pairs.get(pair.small) == pair) == is_paired_after(@applied, pair)
+  }
+  claim every pressed: Symbols {
+    @sequences.get(pressed)?.char == char_after(@applied, pressed)
+  }
+  claim every char: Char { @required.has(char) == is_required_by(@applied, char) }
+
+spec fn is_under_both_letters(by_letter: Map<Char, Pair>) -> Bool {
+  every letter, pair in by_letter {
+    (letter == pair.small or letter == pair.capital)
+      and pair.small != pair.capital
+      and by_letter.get(pair.small) == pair
+      and by_letter.get(pair.capital) == pair
+  }
 }
 
 fn Draft.apply(edit self, statement: Statement) {
   // No line takes back a letter that an ancestor requires.
   claim every char in old @required { @required.has(char) }
+  claim if succeeds { @applied == old @applied + [statement] }
+  claim fails
+    == (statement.change is :no_sequence(pressed) and char_after(old @applied, pressed) is none)
 
   match statement.change {
-    :key(position, slots) => for level, slot in slots {
-      match slot {
-        :inherited => {}
-        :blank => @keys[position][level] = none
-        :carries(symbol) => @keys[position][level] = symbol
-      }
-    }
+    :key(position, slots) => overlay(edit @keys[position], slots)
     :pair(pair) => {
-      @unpair(pair.small)
-      @unpair(pair.capital)
+      unpair(edit @pairs, pair.small)
+      unpair(edit @pairs, pair.capital)
       @pairs[pair.small] = pair
       @pairs[pair.capital] = pair
     }
@@ -111,16 +132,39 @@ fn Draft.apply(edit self, statement: Statement) {
     }
     :required(chars) => @required.extend(chars)
   }
+
+  @applied = proof_only(@applied + [statement])
+}
+
+fn overlay(edit levels: Levels, slots: Slots) {
+  claim every level in 0..keys.level_count {
+    levels[level] == match slots.get(level) else :inherited {
+      :inherited => (old levels)[level]
+      :blank => none
+      :carries(symbol) => symbol
+    }
+  }
+
+  for level, slot in slots {
+    match slot {
+      :inherited => {}
+      :blank => levels[level] = none
+      :carries(symbol) => levels[level] = symbol
+    }
+  }
 }
 
 // Both letters lose their partner, or I would still turn into i after i was paired with İ.
-fn Draft.unpair(edit self, letter: Char) {
-  pair = @pairs.get(letter) else return
-  _ = @pairs.swap_remove(pair.small)
-  _ = @pairs.swap_remove(pair.capital)
+fn unpair(edit by_letter: Map<Char, Pair>, letter: Char) {
+  pair = by_letter.get(letter) else return
+  _ = by_letter.swap_remove(pair.small)
+  _ = by_letter.swap_remove(pair.capital)
 }
 
 fn Draft.tables(self, name: Name) -> Tables {
+  claim result.name == name and is_made_by(result, @applied)
+  claim pairs.are_separate(result.pairs)
+
   Tables {
     name,
     keys: @keys,

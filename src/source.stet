@@ -18,9 +18,11 @@ pub type Slot = inherited | blank | carries(Symbol)
 
 pub type Slots = List<Slot> where 1 <= it.size <= keys.level_count
 
+pub type TwoLetters = Pair where it.small != it.capital
+
 pub type Change =
   | key(Position, Slots)
-  | pair(Pair)
+  | pair(TwoLetters)
   | sequence(Symbols, Char)
   | no_sequence(Symbols)
   | required(List<Char>)
@@ -135,11 +137,7 @@ fn parse_slot(word: Str) -> Slot {
 fn parse_pair(words: [Str]) -> Change {
   [small, capital] = words else fail BadLine { message: "expected `pair SMALL CAPITAL`" }
   pair = Pair { small: parse_char(small), capital: parse_char(capital) }
-  if pair.small == pair.capital {
-    fail BadLine { message: "a letter can't be paired with itself" }
-  }
-
-  :pair(pair)
+  :pair(TwoLetters.of(pair) else fail BadLine { message: "a letter can't be paired with itself" })
 }
 
 fn parse_sequence(words: [Str]) -> Change {

@@ -1,0 +1,66 @@
+// What a layout ought to have, for claims to refer to. None of this is in the built program.
+//
+// `lines` is always the lines of a layout's ancestors, from the eldest down, and then its own.
+import ./accents { Sequence, Symbols }
+import ./keys { Level, Position }
+import ./layout { Tables }
+import ./pairs { Pair }
+import ./source { Slot, Statement }
+import ./symbols { Symbol }
+
+// The tables have all that the lines give, and nothing else.
+pub spec fn is_made_by(tables: Tables, lines: [Statement]) -> Bool {
+  (every position: Position {
+    every level in 0..keys.level_count {
+      tables.keys[position][level] == symbol_after(lines, position, level)
+    }
+  })
+    and (every pair: Pair { tables.pairs.has(pair) == is_paired_after(lines, pair) })
+    and (every sequence: Sequence {
+      tables.sequences.has(sequence) == (char_after(lines, sequence.symbols) == sequence.char)
+    })
+    and every char: Char { tables.required.has(char) == is_required_by(lines, char) }
+}
+
+// A key's level carries what the last line to change it says.
+pub spec fn symbol_after(lines: [Statement], position: Position, level: Int) -> Symbol? {
+  last = lines.last() else return none
+  match slot_in(last, position, level) {
+    :inherited => symbol_after(lines[..lines.size - 1], position, level)
+    :blank => none
+    :carries(symbol) => symbol
+  }
+}
+
+pub spec fn slot_in(line: Statement, position: Position, level: Int) -> Slot {
+  if line.change is :key(named, slots) and named == position and 0 <= level < slots.size {
+    slots[level]
+  } else {
+    :inherited
+  }
+}
+
+// A pair lasts until a line pairs one of its letters in some other way.
+pub spec fn is_paired_after(lines: [Statement], pair: Pair) -> Bool {
+  last = lines.last() else return false
+  if last.change is :pair(given) and pairs.share_a_letter(given, pair) {
+    given == pair
+  } else {
+    is_paired_after(lines[..lines.size - 1], pair)
+  }
+}
+
+// A sequence types what the last line with its symbols says, unless that line removes it.
+pub spec fn char_after(lines: [Statement], symbols: [Symbol]) -> Char? {
+  last = lines.last() else return none
+  match last.change {
+    :sequence(named, char) if named == symbols => char
+    :no_sequence(named) if named == symbols => none
+    else => char_after(lines[..lines.size - 1], symbols)
+  }
+}
+
+// Required characters only add up.
+pub spec fn is_required_by(lines: [Statement], char: Char) -> Bool {
+  any line in lines { line.change is :required(chars) and chars.has(char) }
+}
