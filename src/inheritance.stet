@@ -1,6 +1,11 @@
 // Flattens a layout and its ancestors into one.
+part proofs/inheritance
+
 import ./accents { Sequence, Symbols }
-import ./inheritance_rules { char_after, is_made_by, is_paired_after, is_required_by, symbol_after }
+import ./inheritance_rules {
+  char_after, is_lineage, is_made_by, is_paired_after, is_required_by, lines_of, names_differ,
+  symbol_after,
+}
 import ./layout { Layout, Levels, Name, Tables }
 import ./pairs { Pair }
 import ./source { Declaration, Mistake, Place, Slots, Statement }
@@ -12,13 +17,19 @@ pub data NoChoice { message: Text }
 
 // Flattens the layout with this name or, if there's no name, the only one that no other extends.
 pub fn flatten(declarations: [Declaration], name: Str?) -> Layout {
-  indexes = index_by_name(declarations)
-  chosen = choose(declarations, name)
-  var draft = Draft {}
-  for at in reverse lineage(declarations, indexes, chosen) {
-    for statement in declarations[at].statements { draft.apply(statement) }
+  // The layout has just what its ancestors' lines, and then its own, give it.
+  claim if succeeds {
+    names_differ(declarations) and any family: List<Int> {
+      is_lineage(family, result.tables.name, declarations)
+        and is_made_by(result.tables, lines_of(family, declarations))
+    }
   }
 
+  claim if succeeds { is_meant(result.tables.name, name, declarations) }
+
+  indexes = index_by_name(declarations)
+  chosen = choose(declarations, name)
+  draft = apply_all(declarations, lineage(declarations, indexes, chosen))
   Layout(draft.tables(declarations[chosen].name)) catch e {
     match e {
       accents.Ambiguous(clash) => fail draft.explain(clash)
@@ -27,9 +38,22 @@ pub fn flatten(declarations: [Declaration], name: Str?) -> Layout {
   }
 }
 
+// It's the one that was asked for or, if none was, every other layout is a parent.
+spec fn is_meant(chosen: Str, name: Str?, declarations: [Declaration]) -> Bool {
+  if name is some(wanted) { return chosen == wanted }
+  every other in declarations {
+    other.name == chosen or any child in declarations { child.parent == other.name }
+  }
+}
+
 fn index_by_name(declarations: [Declaration]) -> Map<Text, Int> {
+  claim succeeds == names_differ(declarations)
+  claim if succeeds { is_index(result, declarations) }
+
   var indexes = Map<Text, Int>()
   for at, declaration in declarations {
+    invariant names_differ(declarations[..at]) and is_index(indexes, declarations[..at])
+
     if indexes.put(declaration.name, at) is some(first) {
       message = "layout {declaration.name} was already given at {declarations[first].place}"
       fail Mistake { place: declaration.place, message }
@@ -40,6 +64,10 @@ fn index_by_name(declarations: [Declaration]) -> Map<Text, Int> {
 }
 
 fn choose(declarations: [Declaration], name: Str?) -> Int {
+  claim if succeeds {
+    0 <= result < declarations.size and is_meant(declarations[result].name, name, declarations)
+  }
+
   if declarations.is_empty() { fail NoChoice { message: "the sources have no layout" } }
   if name is some(wanted) {
     return declarations.find_where(declaration => declaration.name == wanted)
@@ -62,8 +90,13 @@ fn names(declarations: [Declaration]) -> Text {
 
 // Returns the index of the chosen layout, then of its parent, and so on.
 fn lineage(declarations: [Declaration], indexes: Map<Text, Int>, chosen: Int) -> List<Int> {
+  proved require 0 <= chosen < declarations.size and is_index(indexes, declarations)
+  claim if succeeds { is_lineage(result, declarations[chosen].name, declarations) }
+
   var at = chosen, visited = Set.of([chosen])
   while declarations[at].parent is some(parent) {
+    invariant is_ascent(visited.keys(), chosen, at, declarations)
+
     place = declarations[at].place
     at = indexes.get(parent)
       else fail Mistake { place, message: "layout {parent} isn't in any of the sources" }
@@ -75,6 +108,26 @@ fn lineage(declarations: [Declaration], indexes: Map<Text, Int>, chosen: Int) ->
   }
 
   visited.keys()
+}
+
+// Applies the eldest ancestor's lines first.
+fn apply_all(declarations: [Declaration], family: [Int]) -> Draft {
+  proved require every at in family { 0 <= at < declarations.size }
+  claim if succeeds { result.applied == lines_of(family, declarations) }
+
+  var draft = Draft {}
+  for generation, at in reverse family {
+    invariant draft.applied == lines_of(family[generation..], declarations)
+
+    spec inherited = draft.applied
+    for done, statement in declarations[at].statements {
+      invariant draft.applied == inherited + declarations[at].statements[..done]
+
+      draft.apply(statement)
+    }
+  }
+
+  draft
 }
 
 data PlacedChar { char: Char, place: Place }

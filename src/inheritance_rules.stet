@@ -5,8 +5,32 @@ import ./accents { Sequence, Symbols }
 import ./keys { Level, Position }
 import ./layout { Tables }
 import ./pairs { Pair }
-import ./source { Slot, Statement }
+import ./source { Declaration, Slot, Statement }
 import ./symbols { Symbol }
+
+pub spec fn names_differ(declarations: [Declaration]) -> Bool {
+  every i in 0..declarations.size {
+    every j in 0..i { declarations[i].name != declarations[j].name }
+  }
+}
+
+// `lineage` has the index of the layout with this name, then of its parent, and so on up to one
+// that has no parent.
+pub spec fn is_lineage(lineage: [Int], name: Str, declarations: [Declaration]) -> Bool {
+  not lineage.is_empty()
+    and (every at in lineage { 0 <= at < declarations.size })
+    and declarations[lineage[0]].name == name
+    and (every i in 1..lineage.size {
+      declarations[lineage[i - 1]].parent == declarations[lineage[i]].name
+    })
+    and declarations[lineage[lineage.size - 1]].parent is none
+}
+
+pub spec fn lines_of(lineage: [Int], declarations: [Declaration]) -> [Statement] {
+  youngest = lineage.first() else return []
+  own = declarations.get(youngest) else return []
+  lines_of(lineage[1..], declarations) + own.statements
+}
 
 // The tables have all that the lines give, and nothing else.
 pub spec fn is_made_by(tables: Tables, lines: [Statement]) -> Bool {
