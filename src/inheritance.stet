@@ -3,8 +3,8 @@ part proofs/inheritance
 
 import ./accents { Sequence, Symbols }
 import ./inheritance_rules {
-  char_after, is_lineage, is_made_by, is_paired_after, is_required_by, lines_of, names_differ,
-  symbol_after,
+  char_after, is_flattened, is_lineage, is_made_by, is_paired_after, is_required_by, lines_of,
+  names_differ, symbol_after,
 }
 import ./layout { Layout, Levels, Name, Tables }
 import ./pairs { Pair }
@@ -18,12 +18,7 @@ pub data NoChoice { message: Text }
 // Flattens the layout with this name or, if there's no name, the only one that no other extends.
 pub fn flatten(declarations: [Declaration], name: Str?) -> Layout {
   // The layout has just what its ancestors' lines, and then its own, give it.
-  claim if succeeds {
-    names_differ(declarations) and any family: List<Int> {
-      is_lineage(family, result.tables.name, declarations)
-        and is_made_by(result.tables, lines_of(family, declarations))
-    }
-  }
+  claim if succeeds { is_flattened(result.tables, declarations) }
 
   claim if succeeds { is_meant(result.tables.name, name, declarations) }
 
@@ -34,6 +29,58 @@ pub fn flatten(declarations: [Declaration], name: Str?) -> Layout {
     match e {
       accents.Ambiguous(clash) => fail draft.explain(clash)
       pairs.PairedTwice(_) => panic("a new pair replaces those that have its letters")
+    }
+  }
+}
+
+// No letter that an ancestor requires is let off, even if that ancestor can't be compiled itself.
+pub proof fn ancestors_letters_are_required(
+  declarations: [Declaration],
+  name: Str?,
+  family: [Int],
+) {
+  claim if flatten(declarations, name) returns heir
+      and is_lineage(family, heir.tables.name, declarations) {
+    every at in family {
+      every line in declarations[at].statements {
+        if line.change is :required(chars) {
+          every char in chars { heir.tables.required.has(char) }
+        }
+      }
+    }
+  }
+
+  if flatten(declarations, name) returns heir
+      and is_lineage(family, heir.tables.name, declarations) {
+    made_by_its_lineage(heir.tables, family, declarations)
+    has_every_ancestors_lines(family, declarations)
+  }
+}
+
+// A layout has all that its parent has, apart from what it changes.
+pub proof fn a_child_keeps_the_rest(declarations: [Declaration], child: Declaration, parent: Name) {
+  require declarations.has(child), child.parent == parent
+  claim if flatten(declarations, child.name) returns heir
+      and flatten(declarations, parent) returns elder {
+    inheritance_rules.keeps(heir.tables, elder.tables, child.statements)
+  }
+
+  if flatten(declarations, child.name) returns heir
+      and flatten(declarations, parent) returns elder {
+    prove every family: List<Int> {
+      if is_lineage(family, child.name, declarations) {
+        inheritance_rules.keeps(heir.tables, elder.tables, child.statements)
+      }
+    } by {
+      prove declarations[family[0]] == child
+      made_by_its_lineage(heir.tables, family, declarations)
+      made_by_its_lineage(elder.tables, family[1..], declarations)
+      later_lines_keep_the_rest(
+        heir.tables,
+        elder.tables,
+        lines_of(family[1..], declarations),
+        child.statements,
+      )
     }
   }
 }

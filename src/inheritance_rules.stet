@@ -8,6 +8,14 @@ import ./pairs { Pair }
 import ./source { Declaration, Slot, Statement }
 import ./symbols { Symbol }
 
+// The tables are those of the one layout that has their name, with all that it inherits.
+pub spec fn is_flattened(tables: Tables, declarations: [Declaration]) -> Bool {
+  names_differ(declarations) and any lineage: List<Int> {
+    is_lineage(lineage, tables.name, declarations)
+      and is_made_by(tables, lines_of(lineage, declarations))
+  }
+}
+
 pub spec fn names_differ(declarations: [Declaration]) -> Bool {
   every i in 0..declarations.size {
     every j in 0..i { declarations[i].name != declarations[j].name }
@@ -87,4 +95,29 @@ pub spec fn char_after(lines: [Statement], symbols: [Symbol]) -> Char? {
 // Required characters only add up.
 pub spec fn is_required_by(lines: [Statement], char: Char) -> Bool {
   any line in lines { line.change is :required(chars) and chars.has(char) }
+}
+
+// The heir has all that the parent has, apart from what one of its `own` lines changes.
+pub spec fn keeps(heir: Tables, parent: Tables, own: [Statement]) -> Bool {
+  (every char in parent.required { heir.required.has(char) })
+    and (every position: Position {
+      every level in 0..keys.level_count {
+        heir.keys[position][level] == parent.keys[position][level]
+          or any line in own { slot_in(line, position, level) is not :inherited }
+      }
+    })
+    and (every pair in parent.pairs {
+      heir.pairs.has(pair) or any line in own { takes_a_letter(line, pair) }
+    })
+    and every sequence in parent.sequences {
+      heir.sequences.has(sequence) or any line in own { names_sequence(line, sequence.symbols) }
+    }
+}
+
+pub spec fn takes_a_letter(line: Statement, pair: Pair) -> Bool {
+  line.change is :pair(given) and pairs.share_a_letter(given, pair)
+}
+
+pub spec fn names_sequence(line: Statement, symbols: [Symbol]) -> Bool {
+  (line.change is :sequence(named, _) | :no_sequence(named)) and named == symbols
 }

@@ -17,3 +17,70 @@ spec fn is_ascent(path: [Int], first: Int, last: Int, declarations: [Declaration
       declarations[path[i - 1]].parent == declarations[path[i]].name
     }
 }
+
+proof fn there_is_one_lineage(one: [Int], other: [Int], name: Str, declarations: [Declaration]) {
+  require names_differ(declarations)
+  require is_lineage(one, name, declarations), is_lineage(other, name, declarations)
+  claim one == other
+
+  prove one[0] == other[0]
+
+  if one.size > 1 {
+    there_is_one_lineage(one[1..], other[1..], declarations[one[1]].name, declarations)
+  }
+}
+
+proof fn made_by_its_lineage(tables: Tables, family: [Int], declarations: [Declaration]) {
+  require is_flattened(tables, declarations), is_lineage(family, tables.name, declarations)
+  claim is_made_by(tables, lines_of(family, declarations))
+
+  prove every other: List<Int> {
+    if is_lineage(other, tables.name, declarations) { other == family }
+  } by {
+    there_is_one_lineage(other, family, tables.name, declarations)
+  }
+}
+
+proof fn has_every_ancestors_lines(family: [Int], declarations: [Declaration]) {
+  require every at in family { 0 <= at < declarations.size }
+  claim every at in family {
+    every line in declarations[at].statements { lines_of(family, declarations).has(line) }
+  }
+
+  if not family.is_empty() { has_every_ancestors_lines(family[1..], declarations) }
+}
+
+proof fn later_lines_keep_the_rest(
+  heir: Tables,
+  parent: Tables,
+  inherited: [Statement],
+  own: [Statement],
+) {
+  require is_made_by(parent, inherited), is_made_by(heir, inherited + own)
+  claim inheritance_rules.keeps(heir, parent, own)
+
+  only_a_line_changes_things(inherited, own)
+}
+
+proof fn only_a_line_changes_things(inherited: [Statement], own: [Statement]) {
+  claim every position: Position {
+    every level in 0..keys.level_count {
+      symbol_after(inherited + own, position, level) == symbol_after(inherited, position, level)
+        or any line in own {
+          inheritance_rules.slot_in(line, position, level) is not :inherited
+        }
+    }
+  }
+
+  claim every pair: Pair {
+    is_paired_after(inherited + own, pair) == is_paired_after(inherited, pair)
+      or any line in own { inheritance_rules.takes_a_letter(line, pair) }
+  }
+
+  claim every pressed: Symbols {
+    char_after(inherited + own, pressed) == char_after(inherited, pressed)
+      or any line in own { inheritance_rules.names_sequence(line, pressed) }
+  }
+
+  if not own.is_empty() { only_a_line_changes_things(inherited, own[..own.size - 1]) }
+}
