@@ -3,8 +3,8 @@ part proofs/inheritance
 
 import ./accents { Sequence, Symbols }
 import ./inheritance_rules {
-  char_after, is_flattened, is_lineage, is_made_by, is_paired_after, is_required_by, lines_of,
-  names_differ, symbol_after,
+  are_consistent, char_after, is_flattened, is_lineage, is_made_by, is_paired_after, is_required_by,
+  leave_no_clash, lines_of, names_differ, remove_only_what_is_there, symbol_after,
 }
 import ./layout { Layout, Levels, Name, Tables }
 import ./pairs { Pair }
@@ -17,10 +17,24 @@ pub data NoChoice { message: Text }
 
 // Flattens the layout with this name or, if there's no name, the only one that no other extends.
 pub fn flatten(declarations: [Declaration], name: Str?) -> Layout {
+  claim never panics
+
   // The layout has just what its ancestors' lines, and then its own, give it.
   claim if succeeds { is_flattened(result.tables, declarations) }
-
   claim if succeeds { is_meant(result.tables.name, name, declarations) }
+
+  // If it's clear which layout is meant, and all its ancestors are there, only its lines can be at
+  // fault. An ancestor's sequences may clash, as long as those that are left don't.
+  claim every wanted in declarations {
+    every family: List<Int> {
+      if names_differ(declarations)
+          and is_the_only_choice(wanted.name, name, declarations)
+          and is_lineage(family, wanted.name, declarations)
+          and are_consistent(lines_of(family, declarations)) {
+        succeeds
+      }
+    }
+  }
 
   indexes = index_by_name(declarations)
   chosen = choose(declarations, name)
@@ -89,8 +103,17 @@ pub proof fn a_child_keeps_the_rest(declarations: [Declaration], child: Declarat
 spec fn is_meant(chosen: Str, name: Str?, declarations: [Declaration]) -> Bool {
   if name is some(wanted) { return chosen == wanted }
   every other in declarations {
-    other.name == chosen or any child in declarations { child.parent == other.name }
+    other.name == chosen or is_a_parent(other.name, declarations)
   }
+}
+
+spec fn is_the_only_choice(chosen: Str, name: Str?, declarations: [Declaration]) -> Bool {
+  is_meant(chosen, name, declarations)
+    and (name is not none or not is_a_parent(chosen, declarations))
+}
+
+spec fn is_a_parent(name: Str, declarations: [Declaration]) -> Bool {
+  any child in declarations { child.parent == name }
 }
 
 fn index_by_name(declarations: [Declaration]) -> Map<Text, Int> {
@@ -113,6 +136,12 @@ fn index_by_name(declarations: [Declaration]) -> Map<Text, Int> {
 fn choose(declarations: [Declaration], name: Str?) -> Int {
   claim if succeeds {
     0 <= result < declarations.size and is_meant(declarations[result].name, name, declarations)
+  }
+
+  claim every at, wanted in declarations {
+    if names_differ(declarations) and is_the_only_choice(wanted.name, name, declarations) {
+      succeeds and result == at
+    }
   }
 
   if declarations.is_empty() { fail NoChoice { message: "the sources have no layout" } }
@@ -139,10 +168,24 @@ fn names(declarations: [Declaration]) -> Text {
 fn lineage(declarations: [Declaration], indexes: Map<Text, Int>, chosen: Int) -> List<Int> {
   proved require 0 <= chosen < declarations.size and is_index(indexes, declarations)
   claim if succeeds { is_lineage(result, declarations[chosen].name, declarations) }
+  claim every family: List<Int> {
+    if is_lineage(family, declarations[chosen].name, declarations) { succeeds and result == family }
+  }
+
+  prove every family: List<Int> {
+    if is_lineage(family, declarations[chosen].name, declarations) { has_no_repeats(family) }
+  } by {
+    a_lineage_has_no_circle(family, declarations[chosen].name, declarations)
+  }
 
   var at = chosen, visited = Set.of([chosen])
   while declarations[at].parent is some(parent) {
     invariant is_ascent(visited.keys(), chosen, at, declarations)
+    invariant every family: List<Int> {
+      if is_lineage(family, declarations[chosen].name, declarations) {
+        visited.keys().is_prefix_of(family)
+      }
+    }
 
     place = declarations[at].place
     at = indexes.get(parent)
@@ -161,11 +204,13 @@ fn lineage(declarations: [Declaration], indexes: Map<Text, Int>, chosen: Int) ->
 fn apply_all(declarations: [Declaration], family: [Int]) -> Draft {
   proved require every at in family { 0 <= at < declarations.size }
   claim if succeeds { result.applied == lines_of(family, declarations) }
+  claim succeeds == remove_only_what_is_there(lines_of(family, declarations))
 
   var draft = Draft {}
   for generation, at in reverse family {
     invariant draft.applied == lines_of(family[generation..], declarations)
 
+    proof elders_lines_come_first(family, generation, declarations)
     spec inherited = draft.applied
     for done, statement in declarations[at].statements {
       invariant draft.applied == inherited + declarations[at].statements[..done]
@@ -200,6 +245,7 @@ type Draft {
     @sequences.get(pressed)?.char == char_after(@applied, pressed)
   }
   claim every char: Char { @required.has(char) == is_required_by(@applied, char) }
+  claim remove_only_what_is_there(@applied)
 
 spec fn is_under_both_letters(by_letter: Map<Char, Pair>) -> Bool {
   every letter, pair in by_letter {
@@ -264,6 +310,7 @@ fn unpair(edit by_letter: Map<Char, Pair>, letter: Char) {
 fn Draft.tables(self, name: Name) -> Tables {
   claim result.name == name and is_made_by(result, @applied)
   claim pairs.are_separate(result.pairs)
+  claim accents.is_unambiguous(result.sequences) == leave_no_clash(@applied)
 
   Tables {
     name,

@@ -12,6 +12,7 @@ import ./symbols { Symbol }
 pub spec fn is_flattened(tables: Tables, declarations: [Declaration]) -> Bool {
   names_differ(declarations) and any lineage: List<Int> {
     is_lineage(lineage, tables.name, declarations)
+      and are_consistent(lines_of(lineage, declarations))
       and is_made_by(tables, lines_of(lineage, declarations))
   }
 }
@@ -95,6 +96,27 @@ pub spec fn char_after(lines: [Statement], symbols: [Symbol]) -> Char? {
 // Required characters only add up.
 pub spec fn is_required_by(lines: [Statement], char: Char) -> Bool {
   any line in lines { line.change is :required(chars) and chars.has(char) }
+}
+
+// Each sequence that's removed was there, and none that remains is the beginning of another.
+pub spec fn are_consistent(lines: [Statement]) -> Bool {
+  remove_only_what_is_there(lines) and leave_no_clash(lines)
+}
+
+pub spec fn remove_only_what_is_there(lines: [Statement]) -> Bool {
+  every at, line in lines {
+    if line.change is :no_sequence(symbols) { char_after(lines[..at], symbols) is not none }
+  }
+}
+
+pub spec fn leave_no_clash(lines: [Statement]) -> Bool {
+  every one: Symbols {
+    every other: Symbols {
+      if char_after(lines, one) is not none and char_after(lines, other) is not none {
+        one == other or not one.is_prefix_of(other)
+      }
+    }
+  }
 }
 
 // The heir has all that the parent has, apart from what one of its `own` lines changes.

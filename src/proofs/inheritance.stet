@@ -84,3 +84,30 @@ proof fn only_a_line_changes_things(inherited: [Statement], own: [Statement]) {
 
   if not own.is_empty() { only_a_line_changes_things(inherited, own[..own.size - 1]) }
 }
+
+spec fn has_no_repeats(family: [Int]) -> Bool {
+  every i in 0..family.size {
+    every j in 0..i { family[i] != family[j] }
+  }
+}
+
+// A layout that was in it twice would have two lineages, of different lengths.
+proof fn a_lineage_has_no_circle(family: [Int], name: Str, declarations: [Declaration]) {
+  require names_differ(declarations), is_lineage(family, name, declarations)
+  claim has_no_repeats(family)
+
+  prove every i in 0..family.size {
+    every j in 0..i { family[i] != family[j] }
+  } by {
+    there_is_one_lineage(family[i..], family[j..], declarations[family[i]].name, declarations)
+  }
+}
+
+proof fn elders_lines_come_first(family: [Int], generation: Size, declarations: [Declaration]) {
+  require generation <= family.size, every at in family { 0 <= at < declarations.size }
+  claim lines_of(family[generation..], declarations).is_prefix_of(lines_of(family, declarations))
+
+  if generation > 0 {
+    elders_lines_come_first(family[1..], generation - 1, declarations)
+  }
+}
