@@ -20,6 +20,13 @@ pub fn encode(tables: Tables) -> List<u8> {
 }
 
 pub fn decode(file: [u8]) -> Tables {
+  claim never panics
+
+  // Nothing is read from a file whose checksum is wrong.
+  claim if succeeds {
+    file.size >= 4 and file.le32(file.size - 4) == crc.crc32(0, file[..file.size - 4])
+  }
+
   if not file.starts_with(signature) { fail Unreadable.not_a_table }
 
   end = file.size - checksum_size

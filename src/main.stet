@@ -17,6 +17,11 @@ claim before io.save(_, file) {
   any ways.find(layout) returned _ { compiled.decode(file) == layout.tables }
 }
 
+// It holds the very layout that was flattened from the sources.
+claim before io.save(_, file) {
+  any inheritance.flatten(_, _) returned layout { compiled.decode(file) == layout.tables }
+}
+
 claim never uses files except [files.read, io.save]
 
 // Compiles keyboard layouts, and checks that each can type the alphabet that it requires.
@@ -96,6 +101,14 @@ fn find_ways(layout: Layout) -> List<Way> {
 
 // Reads a compiled file, and holds it to the same rules as a source, since anyone can make one.
 fn load(file: cli.File) -> Layout {
+  claim if succeeds {
+    any compiled.decode(_) returned tables { result.tables == tables }
+  }
+
+  claim if succeeds {
+    every char in result.tables.required { ways.can_type(result, char) }
+  }
+
   contents = io.read(file.path()) catch e {
     fail Failure { trouble: :cannot_start, message: e.unquoted() }
   }

@@ -36,6 +36,8 @@ pub data Declaration { name: Name, parent: Name?, place: Place, statements: List
 data BadLine { message: Text }
 
 pub fn parse(file: Str, text: Str) -> List<Declaration> {
+  claim never panics
+
   var declarations = List<Declaration>(), defined_at = Map<Text, Int>()
   for index, line in text.lines() {
     place = Place { file, line: index + 1 }
