@@ -143,6 +143,19 @@ test "the ways that are printed, joined up, type the whole alphabet" with scenar
   })
 }
 
+test "under caps lock, the small letters' ways type the Turkish capitals" with scenarios {
+  arrangement = each("q", "f")
+  small = "abcçdefgğhıijklmnoöprsştuüvyzâîû"
+  with_tool(() => {
+    compile_turkish(arrangement)
+    printed = run_command("ways {arrangement}.klay").stdout
+    rows = printed.lines().map(line => line.split('\t').list())
+    keystrokes = rows.filter(row => small.contains(row[0])).map(row => row[1]).join(" ")
+    expect run_command("replay {arrangement}.klay caps {keystrokes}")
+      == CommandResult { stdout: "ABCÇDEFGĞHIİJKLMNOÖPRSŞTUÜVYZÂÎÛ\n" }
+  })
+}
+
 test "a way is printed beside its character" with scenarios {
   with_tool(() => {
     write_file(
@@ -191,6 +204,8 @@ test "pairing a dotted i with a dotless one is obeyed, with a warning if ı or �
     ("pair i İ\npair ı I\nrequire ı İ", "", "İ"),
     ("pair i I\nrequire ı", "i into I", "I"),
     ("pair ı İ\nrequire İ", "ı into İ", "i"),
+    ("pair I i\nrequire İ", "I into i", "I"),
+    ("pair İ ı\nrequire ı", "İ into ı", "i"),
   )
   stderr = if warning.is_empty() {
     ""
