@@ -63,8 +63,6 @@ pub fn Accents.new(listed: [Sequence]) -> Accents {
 proof fn order_is_irrelevant(one: [Sequence], other: [Sequence]) {
   require is_permutation(one, other)
   claim is_unambiguous(one) == is_unambiguous(other)
-
-  permutation_all_pairs(one, other, (a, b) => not b.symbols.starts_with(a.symbols))
 }
 
 // In sorted order, all that lies between a sequence and one that it begins also begins with it.

@@ -37,13 +37,7 @@ pub fn Pairs.new(listed: [Pair]) -> Pairs {
 
   var partners = Map<Char, Char>()
   for at, pair in listed {
-    invariant every earlier in listed[..at] {
-      partners.get(earlier.small) == earlier.capital
-        and partners.get(earlier.capital) == earlier.small
-    }
-
     invariant every letter, partner in partners { are_paired(listed[..at], letter, partner) }
-    invariant are_separate(listed[..at])
 
     if partners.has(pair.small) { fail PairedTwice { letter: pair.small } }
     partners[pair.small] = pair.capital

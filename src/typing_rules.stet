@@ -92,15 +92,7 @@ pub proof fn nothing_is_lost(symbols: [Symbol], sequences: [Sequence]) {
     prove symbols == done + pressed
     typed_as_they_look(done, page.typed, page.waiting, sequences)
     typed_as_they_look(done, page.typed, pressed, sequences)
-    if sequences.first_where(sequence => sequence.symbols == pressed) is some(complete) {
-      typed_as_one(done, page.typed, complete, sequences)
-    }
   }
-}
-
-proof fn typed_as_one(done: [Symbol], typed: [Char], sequence: Sequence, sequences: [Sequence]) {
-  require spell(done, typed, sequences), sequences.has(sequence)
-  claim spell(done + sequence.symbols, typed + [sequence.char], sequences)
 }
 
 proof fn typed_as_they_look(done: [Symbol], typed: [Char], more: [Symbol], sequences: [Sequence]) {

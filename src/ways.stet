@@ -187,6 +187,8 @@ fn KeyFinder.new(layout: Layout) -> KeyFinder {
   var keystrokes = KeyIndex()
   for done, level in Level.all {
     invariant are_right(keystrokes, layout)
+
+    // The levels have 0, 1, 1 and 2 modifiers, so the first keystroke that's found is an easiest.
     invariant every _, known in keystrokes { modifiers_held(known) <= (done + 1) / 2 }
     invariant every earlier: Level {
       if Int(earlier) < done {

@@ -23,8 +23,6 @@ proof fn there_is_one_lineage(one: [Int], other: [Int], name: Str, declarations:
   require is_lineage(one, name, declarations), is_lineage(other, name, declarations)
   claim one == other
 
-  prove one[0] == other[0]
-
   if one.size > 1 {
     there_is_one_lineage(one[1..], other[1..], declarations[one[1]].name, declarations)
   }
@@ -91,11 +89,11 @@ spec fn has_no_repeats(family: [Int]) -> Bool {
   }
 }
 
-// A layout that was in it twice would have two lineages, of different lengths.
 proof fn a_lineage_has_no_circle(family: [Int], name: Str, declarations: [Declaration]) {
   require names_differ(declarations), is_lineage(family, name, declarations)
   claim has_no_repeats(family)
 
+  // A layout that was in it twice would have two lineages, of different lengths.
   prove every i in 0..family.size {
     every j in 0..i { family[i] != family[j] }
   } by {

@@ -167,7 +167,6 @@ proof fn what_types_one_character(symbols: [Symbol], char: Char, sequences: [Seq
   if not symbols.is_empty() {
     earlier = symbols[..symbols.size - 1]
     all_waits_until_something_is_typed(earlier, sequences)
-    prove symbols == earlier + [symbols[symbols.size - 1]]
     if sequences.find_where(sequence => sequence.symbols == symbols) is some(at) {
       a_beginning_waits(sequences, at, earlier.size)
     }
