@@ -30,7 +30,8 @@
 - Only the first mistake in the sources is reported, but every missing letter is named.
 - Every source has to be well formed, but only the layout that's compiled has to type its alphabet and
   be free of clashing sequences, so a parent may be incomplete.
-- Of two ways with as many keystrokes, the one with fewer modifiers is preferred.
+- Of two ways with as many keystrokes, the one with fewer modifiers is preferred. So within a sequence,
+  caps lock is pressed early if that saves a modifier, and otherwise as late as it can be.
 - A key that carries nothing at a level does nothing, and a waiting accent goes on waiting.
 - An accent that's still waiting at the end of a replayed line isn't typed, and gets a warning.
 - A replay stops at the first line that has a word that isn't a keystroke. Earlier lines are printed.

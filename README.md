@@ -53,19 +53,46 @@ A compiled file is `KLAY`, the byte 1, the `Tables` of src/layout.stet in Stet's
 little-endian CRC-32 of all that.
 
 ## How sure it is
-**Proved,** of a layout's tables, once its source and its parents have been read:
+The proofs begin once the source text has been read into lines, and keystrokes into keys. They end at
+the bytes that are saved, and at the text and the ways that are then handed over for printing. The
+rules that they refer to are in src/inheritance_rules.stet and src/typing_rules.stet.
+
+**Proved of inheritance:**
+- A layout has just the key levels, pairs, sequences and required letters that its ancestors' lines,
+  and then its own, give it. So it requires every letter that an ancestor requires, and has all that
+  its parent has, apart from what its own lines change.
+- It's refused only if two layouts have one name, it isn't clear which is meant, an ancestor is
+  missing or its own descendant, a line removes a sequence that isn't there, or sequences clash.
+
+**Proved of a layout's tables:**
+- They're refused as contradictory if, and only if, a letter is in two pairs or paired with itself, or
+  an accent sequence is both complete and the beginning of another.
 - Caps lock swaps the letters of each pair, and never turns a key into a letter that it isn't paired
   with. With the pairs i İ and ı I, it never adds or drops the dot.
-- No accent sequence is both complete and the beginning of another, and sequences are only refused as
-  clashing if two of them do.
-- A keystroke that completes a sequence types its character. Any other loses nothing: what the key
-  gives, and what was waiting, is typed or still waiting, in order.
-- A compiled file reads back as the tables that were written.
 
-**Checked on every run:** each way is replayed, and has to type just its character. It's proved that
-no table is saved until every required character has passed that check.
+**Proved of typing,** for each keystroke and for a whole line:
+- An accent waits for as long as a sequence may follow. A complete sequence types its character. If
+  none fits, what was waiting is typed as it looks, and then the key acts as usual.
+- Nothing is lost, added or moved. All that the keys give is typed as it is, typed as part of a whole
+  sequence, or still waiting at the end. A letter only waits if a sequence could still take it.
 
-**Only tested:** that no way is shorter and that no typeable letter is refused (against a search of all
-keystrokes, on small random layouts), that a dead key waits for as long as a sequence may follow,
-reading sources, inheritance, that a decompiled table compiles to the same bytes, that a damaged file
-is refused, that a failed write leaves the old table, and what the commands print.
+**Proved of ways,** against all runs of keystrokes, of any length:
+- A layout is refused for its alphabet if, and only if, there's no way to type one of its required
+  characters. All such characters are named, and no others.
+- Each way types just its character, and ways can be joined into words. No other way has fewer
+  keystrokes, or as many with fewer modifiers.
+
+**Proved of files:**
+- The only file that's saved holds the layout that was flattened, and only once a way has been found
+  for each of its required characters. It reads back as those tables.
+- A compiled file is loaded only if its checksum is right, and its tables pass the checks above on
+  pairs, sequences and the alphabet.
+- Parsing a source, flattening it, finding ways and decoding a file never panic.
+
+**Checked on every run:** each way is also replayed before it's used. That check is proved to pass.
+
+**Only tested:** what source text and the names of keystrokes mean, that a decompiled table compiles
+to the same bytes, that damage changes the checksum, that a failed write leaves the old table, that a
+circle of parents is reported and not followed forever, the warning about i, the shipped layouts, and
+how the commands pass on their arguments and what they print. Typing, ways and inheritance are also
+tested on random layouts, against plain versions in src/model.tests and src/families.tests.
