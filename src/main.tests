@@ -67,6 +67,15 @@ test "a command that can't be carried out says why" with scenarios {
   })
 }
 
+test "a layout that extends itself is refused, and another isn't compiled instead" with scenarios {
+  with_tool(() => {
+    write_file("mine", "layout mine extends mine\nrequire ə")
+    expect run_command("compile latin.layout turkish.layout turkish-q.layout mine -o out")
+      == failure(1, "mine:1: layout mine inherits from itself")
+    expect read_file_bytes("out") is none
+  })
+}
+
 test "a source is never overwritten" with scenarios {
   with_tool(() => {
     write_file("mine", "layout mine")
