@@ -23,6 +23,13 @@ pub fn flatten(declarations: [Declaration], name: Str?) -> Layout {
   claim if succeeds { is_flattened(result.tables, declarations) }
   claim if succeeds { is_meant(result.tables.name, name, declarations) }
 
+  // Unless a layout is asked for by name, none that was written is passed over.
+  claim every family: List<Int> {
+    if succeeds and name is none and is_lineage(family, result.tables.name, declarations) {
+      has_everyone(family, declarations)
+    }
+  }
+
   // If it's clear which layout is meant, and all its ancestors are there, only its lines can be at
   // fault. An ancestor's sequences may clash, as long as those that are left don't.
   claim every wanted in declarations {
@@ -114,6 +121,10 @@ spec fn is_the_only_choice(chosen: Str, name: Str?, declarations: [Declaration])
 
 spec fn is_a_parent(name: Str, declarations: [Declaration]) -> Bool {
   any child in declarations { child.parent == name }
+}
+
+spec fn has_everyone(family: [Int], declarations: [Declaration]) -> Bool {
+  every at in 0..declarations.size { family.has(at) }
 }
 
 fn index_by_name(declarations: [Declaration]) -> Map<Text, Int> {

@@ -84,6 +84,38 @@ test "it has to be clear which layout is meant" {
   expect complaint("layout a\nlayout b", "c") == "there is no layout `c`, only a, b"
 }
 
+test "with no name given, every layout counts, whichever extends which" {
+  names = ['a', 'b', 'c', 'd']
+  parents = [each(0..=4), each(0..=4), each(0..=4), each(0..=4)]  // 4 stands for no parent.
+  var text = ""
+  for at, name in names {
+    extends = if names.get(parents[at]) is some(parent) { "extends {parent}" } else { "" }
+    text.add("layout {name} {extends}\nrequire {name}\n")
+  }
+
+  // The layouts are one line of descent if one of them has all three others as ancestors.
+  heir = names.find_where(name => {
+    (flattened(text, "{name}") catch _ { return false }).required.size == 4
+  })
+
+  if heir is some(at) {
+    expect flattened(text) == flattened(text, "{names[at]}")
+  } else {
+    expect complaint(text) != "accepted"
+  }
+
+  // A layout that's said to inherit from itself does.
+  for at, name in names {
+    if not complaint(text).ends_with("layout {name} inherits from itself") { continue }
+    var ancestors: List<Int> = [parents[at]]
+    for _ in 0..3 {
+      ancestors.push(parents.get(ancestors[ancestors.size - 1]) else 4)
+    }
+
+    expect ancestors.has(at)
+  }
+}
+
 // The order of the pairs and of the sequences isn't promised.
 fn in_order(tables: Tables) -> Tables {
   Tables {
