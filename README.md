@@ -10,7 +10,7 @@ type the alphabet that it requires. layouts/ has the Turkish Q and F arrangement
     tmp/keylay ways tmp/q.klay         # each required character, a tab, and a shortest way to type it
     tmp/keylay decompile tmp/q.klay    # the source of one layout that inherits nothing
 
-`--layout` can be left out if only one layout isn't another's parent. With no keystrokes, `replay`
+`--layout` can be left out if one layout descends from all the others. With no keystrokes, `replay`
 reads lines of them from standard input, and starts each with caps lock off and no accent waiting.
 
 It exits with 1 if a layout, a table or a keystroke is refused, 2 for a wrong command line or a file
@@ -61,8 +61,10 @@ rules that they refer to are in src/inheritance_rules.stet and src/typing_rules.
 - A layout has just the key levels, pairs, sequences and required letters that its ancestors' lines,
   and then its own, give it. So it requires every letter that an ancestor requires, and has all that
   its parent has, apart from what its own lines change.
-- It's refused only if two layouts have one name, it isn't clear which is meant, an ancestor is
-  missing or its own descendant, a line removes a sequence that isn't there, or sequences clash.
+- If no layout is named, every layout in the sources is the one that's compiled or an ancestor of it.
+- It's refused only if two layouts have one name, the name that's given is unknown, none is given and
+  no layout descends from all the others, an ancestor is missing or its own descendant, a line removes
+  a sequence that isn't there, or sequences clash.
 
 **Proved of a layout's tables:**
 - They're refused as contradictory if, and only if, a letter is in two pairs or paired with itself, or

@@ -15,7 +15,7 @@ import ./symbols
 // The sources don't say which layout is meant.
 pub data NoChoice { message: Text }
 
-// Flattens the layout with this name or, if there's no name, the only one that no other extends.
+// Flattens the layout with this name or, if there's no name, the one that descends from all others.
 pub fn flatten(declarations: [Declaration], name: Str?) -> Layout {
   claim never panics
 
@@ -35,17 +35,32 @@ pub fn flatten(declarations: [Declaration], name: Str?) -> Layout {
   claim every wanted in declarations {
     every family: List<Int> {
       if names_differ(declarations)
-          and is_the_only_choice(wanted.name, name, declarations)
           and is_lineage(family, wanted.name, declarations)
+          and (name == wanted.name or (name is none and has_everyone(family, declarations)))
           and are_consistent(lines_of(family, declarations)) {
         succeeds
       }
     }
   }
 
+  prove every wanted in declarations {
+    every family: List<Int> {
+      if names_differ(declarations)
+          and is_lineage(family, wanted.name, declarations)
+          and has_everyone(family, declarations) {
+        is_the_only_choice(wanted.name, none, declarations)
+      }
+    }
+  } by {
+    the_heir_of_all_is_the_only_choice(family, wanted.name, declarations)
+  }
+
   indexes = index_by_name(declarations)
   chosen = choose(declarations, name)
-  draft = apply_all(declarations, lineage(declarations, indexes, chosen))
+  ancestry = lineage(declarations, indexes, chosen)
+  if name is none { refuse_other_circles(declarations, ancestry) }
+
+  draft = apply_all(declarations, ancestry)
   Layout(draft.tables(declarations[chosen].name)) catch e {
     match e {
       accents.Ambiguous(clash) => fail draft.explain(clash)
@@ -201,14 +216,26 @@ fn lineage(declarations: [Declaration], indexes: Map<Text, Int>, chosen: Int) ->
     place = declarations[at].place
     at = indexes.get(parent)
       else fail Mistake { place, message: "layout {parent} isn't in any of the sources" }
-    if visited.has(at) {
-      fail Mistake { place, message: "layout {parent} inherits from itself" }
-    }
-
+    if visited.has(at) { fail circle(parent, place) }
     visited.add(at)
   }
 
   visited.keys()
+}
+
+// `family` is the lineage of the only layout that isn't a parent. So any layout outside it is in a
+// circle, and may be the very one that was meant.
+fn refuse_other_circles(declarations: [Declaration], family: [Int]) {
+  claim succeeds == has_everyone(family, declarations)
+
+  members = Set.of(family)
+  for at, declaration in declarations {
+    if not members.has(at) { fail circle(declaration.name, declaration.place) }
+  }
+}
+
+fn circle(name: Str, place: Place) -> Mistake {
+  Mistake { place, message: "layout {name} inherits from itself" }
 }
 
 // Applies the eldest ancestor's lines first.

@@ -101,6 +101,14 @@ proof fn a_lineage_has_no_circle(family: [Int], name: Str, declarations: [Declar
   }
 }
 
+proof fn the_heir_of_all_is_the_only_choice(family: [Int], name: Str, declarations: [Declaration]) {
+  require names_differ(declarations), is_lineage(family, name, declarations)
+  require has_everyone(family, declarations)
+  claim is_the_only_choice(name, none, declarations)
+
+  a_lineage_has_no_circle(family, name, declarations)
+}
+
 proof fn elders_lines_come_first(family: [Int], generation: Size, declarations: [Declaration]) {
   require generation <= family.size, every at in family { 0 <= at < declarations.size }
   claim lines_of(family[generation..], declarations).is_prefix_of(lines_of(family, declarations))
