@@ -76,6 +76,15 @@ test "a layout that extends itself is refused, and another isn't compiled instea
   })
 }
 
+test "a source with no layout is refused, and another isn't compiled instead" with scenarios {
+  with_tool(() => {
+    write_file("mine", each("", "// layout mine extends turkish-q\n"))
+    expect run_command("compile latin.layout turkish.layout turkish-q.layout mine -o out")
+      == failure(1, "mine:1: this source has no layout")
+    expect read_file_bytes("out") is none
+  })
+}
+
 test "a source is never overwritten" with scenarios {
   with_tool(() => {
     write_file("mine", "layout mine")
