@@ -38,6 +38,9 @@ data BadLine { message: Text }
 pub fn parse(file: Str, text: Str) -> List<Declaration> {
   claim never panics
 
+  // A source that has lost its contents doesn't go unnoticed among the others.
+  claim if succeeds { not result.is_empty() }
+
   var declarations = List<Declaration>(), defined_at = Map<Text, Int>()
   for index, line in text.lines() {
     place = Place { file, line: index + 1 }
