@@ -79,7 +79,7 @@ test "a parent that's missing, given twice or its own descendant is refused" {
 }
 
 test "it has to be clear which layout is meant" {
-  expect complaint("") == "the sources have no layout"
+  expect flatten([], none) fails NoChoice { message: "the sources have no layout" }
   expect complaint("layout a\nlayout b") == "choose one of a, b with --layout"
   expect complaint("layout a\nlayout b", "c") == "there is no layout `c`, only a, b"
 }

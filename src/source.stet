@@ -71,6 +71,10 @@ pub fn parse(file: Str, text: Str) -> List<Declaration> {
     current.statements.push(Statement { change, place })
   }
 
+  if declarations.is_empty() {
+    fail Mistake { place: Place { file, line: 1 }, message: "this source has no layout" }
+  }
+
   declarations
 }
 
