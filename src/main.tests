@@ -85,6 +85,15 @@ test "a source with no layout is refused, and another isn't compiled instead" wi
   })
 }
 
+test "a comment doesn't hide the required letters after a lone CR" with scenarios {
+  with_tool(() => {
+    write_file("mine", "layout mine extends turkish-q // Bizim okul\rrequire ə\r")
+    expect run_command("compile {turkish} mine -l mine -o out")
+      == failure(1, "mine:1: U+000D breaks this line, but only LF or CR LF can end one")
+    expect read_file_bytes("out") is none
+  })
+}
+
 test "a source is never overwritten" with scenarios {
   with_tool(() => {
     write_file("mine", "layout mine")
