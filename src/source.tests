@@ -67,6 +67,22 @@ test "one layout can't define the same thing twice, but two can" {
   expect complaint("layout a\n{first}\nlayout b\n{second}") == "accepted"
 }
 
+test "however its lines end, a source is refused or means what an editor shows" {
+  // These are all of Unicode's mandatory line breaks.
+  endings = ["\n", "\r\n", "\r", "\u{b}", "\u{c}", "\u{85}", "\u{2028}", "\u{2029}"]
+  tails = ["", " ", " // ours"]
+  lines = ["key D01 a", "require a", "pair a A"]
+  shown = changes(lines.join("\n"))
+  first = "{lines[0]}{tails[each(0..3)]}{endings[each(0..8)]}"
+  second = "{lines[1]}{tails[each(0..3)]}{endings[each(0..8)]}"
+  text = "{first}{second}{lines[2]}"
+  if complaint("layout a\n{text}") == "accepted" {
+    expect changes(text) == shown
+  } else {
+    expect not first.ends_with("\n") or not second.ends_with("\n")
+  }
+}
+
 test "any jumble of words is read or refused" (picks: List<u8>, noise: Text) {
   words = "layout extends key pair sequence require D01 a İ dead:^ -> none same // U+ \n \n".split(
     ' '
