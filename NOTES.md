@@ -25,6 +25,8 @@
 ## Other rules
 - Names of keys and modifiers may be in capitals or not. Everything else is case-sensitive.
 - A letter that was saved as a base and a combining accent is read as the one composed character.
+- A source's lines end with LF or CR LF. Any other line break within a line is refused, even in a
+  comment, where it would hide what looks like the next line. A key can carry one by its code.
 - One layout can't give the same key, the same sequence or a pair for the same letter twice, and two
   layouts can't have the same name. Removing a sequence that wasn't inherited is refused too.
 - Only the first mistake in the sources is reported, but every missing letter is named.

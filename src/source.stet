@@ -44,6 +44,11 @@ pub fn parse(file: Str, text: Str) -> List<Declaration> {
   var declarations = List<Declaration>(), defined_at = Map<Text, Int>()
   for index, line in text.lines() {
     place = Place { file, line: index + 1 }
+    if stray_line_break(line) is some(char) {
+      message = "{symbols.spell_char(char)} breaks this line, but only LF or CR LF can end one"
+      fail Mistake { place, message }
+    }
+
     words = words_before_comment(line)
     if words.is_empty() { continue }
 
@@ -76,6 +81,13 @@ pub fn parse(file: Str, text: Str) -> List<Declaration> {
   }
 
   declarations
+}
+
+// An editor may show what follows one of these as a new line, when it's really part of a comment.
+fn stray_line_break(line: Str) -> Char? {
+  line.trim().chars.first_where(char => {
+    char is '\r' | '\u{b}' | '\u{c}' | '\u{85}' | '\u{2028}' | '\u{2029}'
+  })
 }
 
 // A comment begins with two slashes, since any one character might be on a key.
