@@ -94,6 +94,16 @@ test "a comment doesn't hide the required letters after a lone CR" with scenario
   })
 }
 
+test "a layout's name may be saved or asked for with combining accents" with scenarios {
+  names = ["türkçe", "tu\u{308}rkc\u{327}e"]
+  (saved, asked_for) = (names[each(0, 1)], names[each(0, 1)])
+  with_tool(() => {
+    write_file("mine", "layout {saved}\nlayout other")
+    expect run_command("compile mine -l {asked_for} -o out") == CommandResult {}
+    expect run_command("decompile out") == CommandResult { stdout: "layout türkçe\n" }
+  })
+}
+
 test "a source is never overwritten" with scenarios {
   with_tool(() => {
     write_file("mine", "layout mine")
