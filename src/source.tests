@@ -1,3 +1,4 @@
+import unicode
 import ./helpers { symbols_of }
 
 fn changes(lines: Str) -> List<Change> {
@@ -81,6 +82,19 @@ test "however its lines end, a source is refused or means what an editor shows" 
   } else {
     expect not first.ends_with("\n") or not second.ends_with("\n")
   }
+}
+
+test "every kind of line means the same if its letter is saved with a combining accent" {
+  letter = each("ç", "ğ", "İ", "ö", "Ş", "ü", "â", "Î", "ấ")
+  text = """
+    layout {letter}1 extends {letter}2
+    key D01 {letter} dead:{letter}
+    pair {letter} x
+    sequence dead:^ {letter} -> {letter}
+    sequence dead:´ {letter} -> none
+    require {letter}
+    """
+  expect parse("a", unicode.nfd(text)) == parse("a", text)
 }
 
 test "any jumble of words is read or refused" (picks: List<u8>, noise: Text) {
