@@ -13,6 +13,12 @@ fn is_name(text: Str) -> Bool {
     and text.chars.all(char => unicode.is_letter(char) or char is '0'..='9' | '-' | '_')
 }
 
+// Joins any letter that was written as a base and a combining accent. A valid name is left alone,
+// since composing replaces a few letters, and a decompiled layout has to keep its name.
+pub fn composed_name(word: Str) -> Text {
+  if is_name(word) { word } else { unicode.nfc(word) }
+}
+
 // What one key carries at each level.
 pub type Levels = [Symbol?; keys.level_count]
 

@@ -6,7 +6,7 @@ import ./compiled
 import ./decompile
 import ./inheritance
 import ./keys
-import ./layout { Layout }
+import ./layout { Layout, composed_name }
 import ./source { Declaration }
 import ./symbols
 import ./typing
@@ -51,7 +51,7 @@ table Trouble  | exit_code: u8 {
 data Failure { trouble: Trouble, message: Text }
 
 fn compile(sources: [cli.File], options: Compile) {
-  layout = read_layout(sources, options.layout)
+  layout = read_layout(sources, options.layout.map(name => composed_name(name)))
   _ = find_ways(layout)
   for pair in layout.doubtful_pairs() {
     warn(
