@@ -214,6 +214,10 @@ test "a file that the compiler wouldn't have written is refused" with scenarios 
     (compiled.encode(tables_of([], "iI ıI")), "in: the compiled layout contradicts itself"),
     (compiled.encode(tables_of([], "", clashing)), "in: the compiled layout contradicts itself"),
     (compiled.encode(tables_of(["i"], required: "iı")), "layout test can't type ı"),
+    (
+      compiled.encode(tables_of(["i a"], required: "iai")),
+      "in: the compiled layout requires i twice",
+    ),
   ]
   with_tool(() => {
     expect run_command("{command} in") == failure(2, "in: no such file or folder")
