@@ -59,6 +59,23 @@ test "what's decompiled compiles to the same bytes" (
   expect compiled.encode(recompiled(tables)) == compiled.encode(tables)
 }
 
+test "any tables that can be loaded, even hand-made ones, compile to the same bytes" (seed: u64) {
+  // There are so few letters that each list often has repeats.
+  var rng = random.new(seed), tables = Tables { name: "test" }
+  letters = ['i', 'İ', 'ı', 'I', 'a']
+  for _ in 0..rng.below(7) {
+    (one, other) = (letters[rng.below(5)], letters[rng.below(5)])
+    match rng.below(3) {
+      0 => tables.pairs.push(Pair { small: one, capital: other })
+      1 => tables.sequences.push(sequence("dead:^ {one}", other))
+      else => tables.required.push(one)
+    }
+  }
+
+  _ = layout.Layout(tables) catch _ { return }
+  expect compiled.encode(recompiled(tables)) == compiled.encode(tables)
+}
+
 test "a layout that changed what it inherited also compiles to the same bytes" (seed: u64) {
   var rng = random.new(seed)
   family = families.random_family(edit rng)
