@@ -39,5 +39,6 @@
 - A replay stops at the first line that has a word that isn't a keystroke. Earlier lines are printed.
 - `replay` prints exactly what's typed, even a control character. `ways` and `decompile` print a
   character that can't be seen as its code.
-- A compiled file is held to the same rules as a source each time that it's read.
+- A compiled file is held to the same rules as a source each time that it's read. It's also refused if
+  it lists a required letter twice, which the compiler never does.
 - `compile` refuses to write over one of its sources.

@@ -67,8 +67,8 @@ rules that they refer to are in src/inheritance_rules.stet and src/typing_rules.
   a sequence that isn't there, or sequences clash.
 
 **Proved of a layout's tables:**
-- They're refused as contradictory if, and only if, a letter is in two pairs or paired with itself, or
-  an accent sequence is both complete and the beginning of another.
+- They're refused as faulty if, and only if, a letter is in two pairs, paired with itself or listed
+  twice as required, or an accent sequence is both complete and the beginning of another.
 - Caps lock swaps the letters of each pair, and never turns a key into a letter that it isn't paired
   with. With the pairs i İ and ı I, it never adds or drops the dot.
 

@@ -65,6 +65,7 @@ pub fn flatten(declarations: [Declaration], name: Str?) -> Layout {
     match e {
       accents.Ambiguous(clash) => fail draft.explain(clash)
       pairs.PairedTwice(_) => panic("a new pair replaces those that have its letters")
+      layout.RequiredTwice(_) => panic("a draft keeps its required letters in a set")
     }
   }
 }
@@ -347,7 +348,7 @@ fn unpair(edit by_letter: Map<Char, Pair>, letter: Char) {
 
 fn Draft.tables(self, name: Name) -> Tables {
   claim result.name == name and is_made_by(result, @applied)
-  claim pairs.are_separate(result.pairs)
+  claim pairs.are_separate(result.pairs) and layout.are_distinct(result.required)
   claim accents.is_unambiguous(result.sequences) == leave_no_clash(@applied)
 
   Tables {

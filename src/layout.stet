@@ -35,7 +35,12 @@ pub data Tables {
 
 pub Tables is Bytes { is_saved = true }
 
-// Tables in which each letter has one partner at most, and no sequence begins another.
+pub data RequiredTwice { letter: Char }
+
+pub spec fn are_distinct(letters: [Char]) -> Bool { letters.all_distinct(letter => letter) }
+
+// Tables in which each letter has one partner at most and is required once at most, and no sequence
+// begins another.
 pub type Layout {
   pub readonly tables: Tables,
   pub readonly pairs: Pairs,
@@ -44,16 +49,34 @@ pub type Layout {
   claim @pairs.listed == @tables.pairs
   claim is_permutation(@accents.sequences, @tables.sequences)
   claim accents.is_unambiguous(@tables.sequences)
+  claim are_distinct(@tables.required)
 
 pub fn Layout.new(tables: Tables) -> Layout {
   claim if succeeds { result.tables == tables }
 
-  // Tables are refused only if they contradict themselves, and for the reason that's given.
-  claim succeeds == (pairs.are_separate(tables.pairs) and accents.is_unambiguous(tables.sequences))
+  // Tables are refused only if they contradict or repeat themselves, and for the reason given.
+  claim succeeds
+    == (pairs.are_separate(tables.pairs)
+      and accents.is_unambiguous(tables.sequences)
+      and are_distinct(tables.required))
   claim if fails pairs.PairedTwice(_) { not pairs.are_separate(tables.pairs) }
   claim if fails accents.Ambiguous(clash) { accents.is_among(clash, tables.sequences) }
+  claim if fails RequiredTwice(_) { not are_distinct(tables.required) }
 
+  refuse_repeats(tables.required)
   Layout { tables, pairs: Pairs(tables.pairs), accents: Accents(tables.sequences) }
+}
+
+fn refuse_repeats(required: [Char]) {
+  claim succeeds == are_distinct(required)
+
+  var seen = Set<Char>()
+  for at, letter in required {
+    invariant seen.keys() == required[..at]
+
+    if seen.has(letter) { fail RequiredTwice { letter } }
+    seen.add(letter)
+  }
 }
 
 // Returns what a key gives when it's pressed.

@@ -6,11 +6,13 @@ import ./compiled
 import ./decompile
 import ./inheritance
 import ./keys
-import ./layout { Layout, composed_name }
+import ./layout { Layout, RequiredTwice, composed_name }
 import ./source { Declaration }
 import ./symbols
 import ./typing
 import ./ways { Way }
+import ./pairs
+import ./accents
 
 // A file is saved only if it holds a layout in which a way was found for each required character.
 claim before io.save(_, file) {
@@ -117,11 +119,13 @@ fn load(file: cli.File) -> Layout {
     fail Failure { trouble: :refused, message: "{file.text()}: {e.message}" }
   }
 
-  layout = Layout(tables) catch _ {
-    fail Failure {
-      trouble: :refused,
-      message: "{file.text()}: the compiled layout contradicts itself",
+  layout = Layout(tables) catch e {
+    fault = match e {
+      RequiredTwice(repeat) => "requires {symbols.spell_char(repeat.letter)} twice"
+      pairs.PairedTwice(_) | accents.Ambiguous(_) => "contradicts itself"
     }
+
+    fail Failure { trouble: :refused, message: "{file.text()}: the compiled layout {fault}" }
   }
 
   _ = find_ways(layout)
