@@ -90,10 +90,58 @@ proof fn between(first: [Symbol], middle: [Symbol], last: [Symbol]) {
   claim if first <= middle <= last and first.starts_with(last) { first == middle }
 }
 
+// The run of sequences that some symbols could still become. Narrowing it a symbol at a time means
+// that a keystroke needn't look again at all those before it.
+pub data Candidates { start: Size, end: Size }
+
+// The candidates are just the sequences that begin with `pressed`.
+pub spec fn Accents.begin_with(self, candidates: Candidates, pressed: [Symbol]) -> Bool {
+  candidates.start <= candidates.end <= @sequences.size and every at in 0..@sequences.size {
+    (candidates.start <= at < candidates.end) == @sequences[at].symbols.starts_with(pressed)
+  }
+}
+
+pub fn Accents.all_candidates(self) -> Candidates {
+  claim @begin_with(result, [])
+
+  Candidates { start: 0, end: @sequences.size }
+}
+
+// Keeps the candidates that go on with the last symbol that was pressed.
+pub fn Accents.narrow(self, candidates: Candidates, pressed: [Symbol]) -> Candidates {
+  proved require not pressed.is_empty() and @begin_with(candidates, pressed[..pressed.size - 1])
+  claim @begin_with(result, pressed)
+
+  depth = pressed.size - 1
+  symbol = pressed[depth]
+  run = @sequences[candidates.start..candidates.end]
+  prove every i in 0..run.size {
+    every j in i..run.size {
+      if run[i].symbols.size > depth {
+        run[j].symbols.size > depth and run[i].symbols[depth] <= run[j].symbols[depth]
+      }
+    }
+  } by {
+    the_next_symbol_decides(run[i].symbols, run[j].symbols, pressed[..depth])
+  }
+
+  before = run.partition_point(one => one.symbols.size <= depth or one.symbols[depth] < symbol)
+  through = run.partition_point(one => one.symbols.size <= depth or one.symbols[depth] <= symbol)
+  Candidates { start: candidates.start + before, end: candidates.start + through }
+}
+
+proof fn the_next_symbol_decides(one: [Symbol], other: [Symbol], shared: [Symbol]) {
+  require one.starts_with(shared), other.starts_with(shared), one <= other
+  claim if one.size > shared.size {
+    other.size > shared.size and one[shared.size] <= other[shared.size]
+  }
+}
+
 pub type Progress = complete(Char) | begun | unknown
 
 // Says how far some symbols have got through any of the sequences.
-pub fn Accents.progress(self, pressed: [Symbol]) -> Progress {
+pub fn Accents.progress(self, candidates: Candidates, pressed: [Symbol]) -> Progress {
+  proved require @begin_with(candidates, pressed)
   claim every sequence in @sequences {
     if sequence.symbols == pressed { result == :complete(sequence.char) }
   }
@@ -105,13 +153,6 @@ pub fn Accents.progress(self, pressed: [Symbol]) -> Progress {
   claim (result is :unknown)
     == every sequence in @sequences { not sequence.symbols.starts_with(pressed) }
 
-  at = @sequences.partition_point(sequence => sequence.symbols[..] < pressed)
-  nearest = @sequences.get(at) else return :unknown
-  if nearest.symbols == pressed {
-    :complete(nearest.char)
-  } else if nearest.symbols.starts_with(pressed) {
-    :begun
-  } else {
-    :unknown
-  }
+  nearest = @sequences[candidates.start..candidates.end].first() else return :unknown
+  if nearest.symbols.size == pressed.size { :complete(nearest.char) } else { :begun }
 }

@@ -1,12 +1,19 @@
 import ./helpers { sequence, symbols_of }
 
+fn Accents.after(self, words: Str) -> Progress {
+  pressed = symbols_of(words)
+  var candidates = @all_candidates()
+  for count in 1..=pressed.size { candidates = @narrow(candidates, pressed[..count]) }
+  @progress(candidates, pressed)
+}
+
 test "a sequence is begun, and then complete or unknown" {
   accents = Accents([sequence("dead:^ dead:´ a", 'ấ'), sequence("dead:^ a", 'â')])
-  expect accents.progress(symbols_of("dead:^")) == :begun
-  expect accents.progress(symbols_of("dead:^ a")) == :complete('â')
-  expect accents.progress(symbols_of("dead:^ dead:´")) == :begun
-  expect accents.progress(symbols_of("dead:^ dead:´ a")) == :complete('ấ')
-  expect accents.progress(symbols_of(each("dead:^ b", "dead:^ ´", "dead:^ a a", "^ a"))) == :unknown
+  expect accents.after("dead:^") == :begun
+  expect accents.after("dead:^ a") == :complete('â')
+  expect accents.after("dead:^ dead:´") == :begun
+  expect accents.after("dead:^ dead:´ a") == :complete('ấ')
+  expect accents.after(each("dead:^ b", "dead:^ ´", "dead:^ a a", "^ a")) == :unknown
 }
 
 test "a sequence that begins another is refused, wherever they are in the list" {

@@ -1,5 +1,5 @@
 // Turns keystrokes into text.
-import ./accents { Accents }
+import ./accents { Accents, Candidates }
 import ./keys { Keystroke }
 import ./layout { Layout }
 import ./symbols { Symbol }
@@ -37,12 +37,13 @@ pub fn replay(layout: Layout, keystrokes: [Keystroke]) -> Typing {
   // A line with no dead key types just what its keys give.
   claim if (every symbol in given { not symbol.is_dead }) { result.typed == chars_of(given) }
 
-  var typing = Typing {}
+  var typing = Typing {}, candidates = layout.accents.all_candidates()
   for at, keystroke in keystrokes {
     invariant typing.page() == page_of(symbols_given(layout, keystrokes[..at]), sequences)
     invariant typing.is_caps_on == leaves_caps_on(keystrokes[..at])
+    invariant layout.accents.begin_with(candidates, typing.waiting)
 
-    typing.press(layout, keystroke)
+    typing.press(layout, keystroke, edit candidates)
   }
 
   proof {
@@ -54,7 +55,11 @@ pub fn replay(layout: Layout, keystrokes: [Keystroke]) -> Typing {
   typing
 }
 
-pub fn Typing.press(edit self, layout: Layout, keystroke: Keystroke) {
+// `candidates` is kept as the sequences that begin with what's waiting.
+fn Typing.press(edit self, layout: Layout, keystroke: Keystroke, edit candidates: Candidates) {
+  proved require layout.accents.begin_with(candidates, @waiting)
+  claim layout.accents.begin_with(candidates, @waiting)
+
   // Only the caps lock key changes caps lock, and no key takes back what has been typed.
   claim (@is_caps_on != old @is_caps_on) == (keystroke is :caps_lock)
   claim @typed.starts_with(old @typed)
@@ -84,7 +89,7 @@ pub fn Typing.press(edit self, layout: Layout, keystroke: Keystroke) {
   match keystroke {
     :caps_lock => @is_caps_on = not @is_caps_on
     :key(position, level) => if layout.symbol_at(position, level, @is_caps_on) is some(symbol) {
-      @enter(layout.accents, symbol)
+      @enter(layout.accents, symbol, edit candidates)
     }
   }
 }
@@ -102,23 +107,33 @@ spec fn is_accounted_for(symbol: Symbol, accents: Accents, earlier: Typing, late
   }
 }
 
-fn Typing.enter(edit self, accents: Accents, symbol: Symbol) {
+fn Typing.enter(edit self, accents: Accents, symbol: Symbol, edit candidates: Candidates) {
+  proved require accents.begin_with(candidates, @waiting)
+  claim accents.begin_with(candidates, @waiting)
   claim is_accounted_for(symbol, accents, old self, self)
   claim @page() == (old self).page().after(symbol, accents.sequences)
 
   @waiting.push(symbol)
-  match accents.progress(@waiting) {
+  candidates = accents.narrow(candidates, @waiting)
+  match accents.progress(candidates, @waiting) {
     :begun => {}
     :complete(char) => {
       @typed.push(char)
       @waiting.clear()
+      candidates = accents.all_candidates()
     }
     :unknown => {
       // No sequence goes this way, so what was waiting is typed as it looks, and this key starts
       // over.
       @typed.append(@waiting[..@waiting.size - 1].map(earlier => earlier.char))
       @waiting.clear()
-      if symbol.is_dead { @waiting.push(symbol) } else { @typed.push(symbol.char) }
+      candidates = accents.all_candidates()
+      if symbol.is_dead {
+        @waiting.push(symbol)
+        candidates = accents.narrow(candidates, @waiting)
+      } else {
+        @typed.push(symbol.char)
+      }
     }
   }
 }
