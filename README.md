@@ -64,7 +64,7 @@ rules that they refer to are in src/inheritance_rules.stet and src/typing_rules.
 - If no layout is named, every layout in the sources is the one that's compiled or an ancestor of it.
 - It's refused only if two layouts have one name, the name that's given is unknown, none is given and
   no layout descends from all the others, an ancestor is missing or its own descendant, a line removes
-  a sequence that isn't there, or sequences clash.
+  a sequence that isn't there, or sequences clash. A circle of parents isn't followed forever.
 
 **Proved of a layout's tables:**
 - They're refused as faulty if, and only if, a letter is in two pairs, paired with itself or listed
@@ -88,13 +88,14 @@ rules that they refer to are in src/inheritance_rules.stet and src/typing_rules.
 - The only file that's saved holds the layout that was flattened, and only once a way has been found
   for each of its required characters. It reads back as those tables.
 - A compiled file is loaded only if its checksum is right, and its tables pass the checks above on
-  pairs, sequences and the alphabet.
+  pairs, sequences and the alphabet. `replay`, `ways` and `decompile` use only tables loaded that way.
 - Parsing a source, flattening it, finding ways and decoding a file never panic.
 
 **Checked on every run:** each way is also replayed before it's used. That check is proved to pass.
 
 **Only tested:** what source text and the names of keystrokes mean, that a decompiled table compiles
 to the same bytes, that damage changes the checksum, that a failed write leaves the old table, that a
-circle of parents is reported and not followed forever, the warning about i, the shipped layouts, and
-how the commands pass on their arguments and what they print. Typing, ways and inheritance are also
-tested on random layouts, against plain versions in src/model.tests and src/families.tests.
+source isn't written over, that a message names the right layout and line, that very long input
+doesn't hang it, the warning about i, the shipped layouts, and how the commands pass on their arguments
+and what they print. Typing, ways and inheritance are also tested on random layouts, against plain
+versions in src/model.tests and src/families.tests.

@@ -194,6 +194,7 @@ fn names(declarations: [Declaration]) -> Text {
 // Returns the index of the chosen layout, then of its parent, and so on.
 fn lineage(declarations: [Declaration], indexes: Map<Text, Int>, chosen: Int) -> List<Int> {
   proved require 0 <= chosen < declarations.size and is_index(indexes, declarations)
+  claim terminates  // A circle of parents isn't followed forever.
   claim if succeeds { is_lineage(result, declarations[chosen].name, declarations) }
   claim every family: List<Int> {
     if is_lineage(family, declarations[chosen].name, declarations) { succeeds and result == family }
@@ -214,11 +215,14 @@ fn lineage(declarations: [Declaration], indexes: Map<Text, Int>, chosen: Int) ->
       }
     }
 
+    decreases declarations.size - visited.size
+
     place = declarations[at].place
     at = indexes.get(parent)
       else fail Mistake { place, message: "layout {parent} isn't in any of the sources" }
     if visited.has(at) { fail circle(parent, place) }
     visited.add(at)
+    proof pigeonhole_in_range(visited.keys(), index => index, 0, declarations.size)
   }
 
   visited.keys()

@@ -24,6 +24,19 @@ claim before io.save(_, file) {
   any inheritance.flatten(_, _) returned layout { compiled.decode(file) == layout.tables }
 }
 
+// Whatever a command replays, lists or decompiles has passed the checks of `load`.
+claim before replay_line(used, _, _) {
+  any load(_) returned loaded { used.tables == loaded.tables }
+}
+
+claim before print_ways(used) {
+  any load(_) returned loaded { used.tables == loaded.tables }
+}
+
+claim before decompile.to_source(tables) {
+  any load(_) returned loaded { tables == loaded.tables }
+}
+
 claim never uses files except [files.read, io.save]
 
 // Compiles keyboard layouts, and checks that each can type the alphabet that it requires.
@@ -104,7 +117,9 @@ fn find_ways(layout: Layout) -> List<Way> {
 // Reads a compiled file, and holds it to the same rules as a source, since anyone can make one.
 fn load(file: cli.File) -> Layout {
   claim if succeeds {
-    any compiled.decode(_) returned tables { result.tables == tables }
+    any io.read(path, _) returned contents {
+      path == file.path() and compiled.decode(contents) == result.tables
+    }
   }
 
   claim if succeeds {
