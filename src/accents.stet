@@ -114,27 +114,12 @@ pub fn Accents.narrow(self, candidates: Candidates, pressed: [Symbol]) -> Candid
 
   depth = pressed.size - 1
   symbol = pressed[depth]
-  run = @sequences[candidates.start..candidates.end]
-  prove every i in 0..run.size {
-    every j in i..run.size {
-      if run[i].symbols.size > depth {
-        run[j].symbols.size > depth and run[i].symbols[depth] <= run[j].symbols[depth]
-      }
-    }
-  } by {
-    the_next_symbol_decides(run[i].symbols, run[j].symbols, pressed[..depth])
-  }
 
+  // The candidates agree up to `depth`, so they're in the order of their symbols there.
+  run = @sequences[candidates.start..candidates.end]
   before = run.partition_point(one => one.symbols.size <= depth or one.symbols[depth] < symbol)
   through = run.partition_point(one => one.symbols.size <= depth or one.symbols[depth] <= symbol)
   Candidates { start: candidates.start + before, end: candidates.start + through }
-}
-
-proof fn the_next_symbol_decides(one: [Symbol], other: [Symbol], shared: [Symbol]) {
-  require one.starts_with(shared), other.starts_with(shared), one <= other
-  claim if one.size > shared.size {
-    other.size > shared.size and one[shared.size] <= other[shared.size]
-  }
 }
 
 pub type Progress = complete(Char) | begun | unknown

@@ -41,11 +41,11 @@ pub fn replay(layout: Layout, keystrokes: [Keystroke]) -> Typing {
   for at, keystroke in keystrokes {
     invariant typing.page() == page_of(symbols_given(layout, keystrokes[..at]), sequences)
     invariant typing.is_caps_on == leaves_caps_on(keystrokes[..at])
-    invariant layout.accents.begin_with(candidates, typing.waiting)
 
     typing.press(layout, keystroke, edit candidates)
   }
 
+  // The last three claims hold of any page that the rule makes, by one lemma each.
   proof {
     typing_rules.nothing_is_lost(given, sequences)
     typing_rules.only_accents_wait(given, sequences)

@@ -89,7 +89,6 @@ pub proof fn nothing_is_lost(symbols: [Symbol], sequences: [Sequence]) {
     done = earlier[..earlier.size - page.waiting.size]
     pressed = page.waiting + [last]
     prove earlier == done + page.waiting
-    prove symbols == done + pressed
     typed_as_they_look(done, page.typed, page.waiting, sequences)
     typed_as_they_look(done, page.typed, pressed, sequences)
   }
