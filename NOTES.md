@@ -7,8 +7,16 @@
 - **Should a layout that requires ı or İ be refused if it pairs i with I?** The spec says that caps
   lock follows the layout's own pairs, and a German layout with Turkish letters for names would want
   that pair. So it compiles, with a warning.
+- **Should an accent on the dotless I give Î?** In the shipped layouts, `dead:^` and then I or İ both
+  type Î, though only i, and not ı, gives î. So under caps lock both kinds of i become Î, and `ways`
+  teaches Î from the dotless I. The same goes for Ï, Í and Ì. It's kept, since Î is written as an I
+  with an accent. To allow only İ, add `sequence dead:^ I -> none` and so on to turkish.layout.
 - **Which keyboards do the schools have?** Taken as the 105-key ISO keyboard, with Shift and AltGr.
-  Any other key name is refused, so that a misspelled key can't make a letter seem typeable.
+  Any other key name is refused, so that a misspelled key can't make a letter seem typeable. The shipped
+  plain and shift levels are those of X11's Turkish Q and F, except that ^ is a dead key here. Their
+  AltGr levels differ from X11's, which has â, î and û on keys of their own.
+- **Should a space that can't be seen have to be written as its code?** Only ASCII spaces and tabs
+  separate words, so a no-break space that's pasted into a `key` line as a word takes up a level.
 - **Is a letter ever more than one Unicode character?** Taken as no, which holds for Turkish.
 
 ## Rules that must always hold
@@ -40,5 +48,6 @@
 - `replay` prints exactly what's typed, even a control character. `ways` and `decompile` print a
   character that can't be seen as its code.
 - A compiled file is held to the same rules as a source each time that it's read. It's also refused if
-  it lists a required letter twice, which the compiler never does.
+  it lists a required letter twice, which the compiler never does. A hand-made file that encodes its
+  tables in another valid way is accepted, and recompiles to the usual bytes for the same tables.
 - `compile` refuses to write over one of its sources.

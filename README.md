@@ -14,7 +14,8 @@ type the alphabet that it requires. layouts/ has the Turkish Q and F arrangement
 reads lines of them from standard input, and starts each with caps lock off and no accent waiting.
 
 It exits with 1 if a layout, a table or a keystroke is refused, 2 for a wrong command line or a file
-that can't be read, 3 if the table can't be written, and 101 if standard output can't.
+that can't be read, 3 if the table can't be written, and 101 if standard output can't. If that's a
+pipe that has been closed, as by `head`, it ends quietly with 141.
 
 ## Keys
 A key is named by its place on a 105-key keyboard, as in ISO 9995, since what it types varies.
