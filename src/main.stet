@@ -2,17 +2,17 @@
 import cli
 import io
 import system
+import ./accents
 import ./compiled
 import ./decompile
 import ./inheritance
 import ./keys
 import ./layout { Layout, RequiredTwice, composed_name }
+import ./pairs
 import ./source { Declaration }
 import ./symbols
 import ./typing
 import ./ways { Way }
-import ./pairs
-import ./accents
 
 // A file is saved only if it holds a layout in which a way was found for each required character.
 claim before io.save(_, file) {
