@@ -260,3 +260,46 @@ test "pairing a dotted i with a dotless one is obeyed, with a warning if ı or �
     expect run_command("replay out caps D01") == CommandResult { stdout: "{typed}\n" }
   })
 }
+
+const turkish_needs = "Turkish needs `pair i İ` and `pair ı I`"
+
+test "a Turkish layout that pairs i with I is refused, and no table is written" with scenarios {
+  with_tool(() => {
+    write_file("mine", "layout mine extends turkish-q\npair i I")
+    expect run_command("compile {turkish} mine -l mine -o out")
+      == failure(1, "mine:1: layout mine has `pair i I`, but {turkish_needs}")
+    expect read_file_bytes("out") is none
+  })
+}
+
+test "a pair that confuses the two kinds of i is refused, whichever was inherited" with scenarios {
+  keys = "key C11 i İ\nkey D08 ı I"
+  (inherited, own, place, pair) = each(
+    ("pair i I", "require i İ ı I", "a:5", "i I"),
+    ("require İ\npair i İ\npair ı I", "pair İ ı", "a:7", "İ ı"),
+  )
+  with_tool(() => {
+    write_file("a", "layout base\n{keys}\n{inherited}\nlayout school extends base\n{own}\n")
+    expect run_command("compile a -o out")
+      == failure(1, "{place}: layout school has `pair {pair}`, but {turkish_needs}")
+    expect read_file_bytes("out") is none
+  })
+}
+
+test "a compiled file that confuses the two kinds of i is refused" with scenarios {
+  command = each("replay", "ways", "decompile")
+  with_tool(() => {
+    write_file("in", compiled.encode(tables_of(["i İ", "ı I"], "iI", required: "ı")))
+    expect run_command("{command} in")
+      == failure(1, "in: the compiled layout has `pair i I`, but {turkish_needs}")
+  })
+}
+
+test "a layout that requires neither ı nor İ may pair i with I" with scenarios {
+  with_tool(() => {
+    write_file("a", "layout german\nrequire i I\nkey D08 i I ı İ\npair i I\n")
+    expect run_command("compile a -o out") == CommandResult {}
+    expect run_command("replay out D08 caps D08 altgr+D08 shift+altgr+D08")
+      == CommandResult { stdout: "iIıİ\n" }
+  })
+}
