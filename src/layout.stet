@@ -94,6 +94,14 @@ pub fn Layout.symbol_at(self, position: Position, level: Level, is_caps_on: Bool
       and (given == carried or pairs.are_paired(@tables.pairs, carried.char, given.char))
   }
 
+  // If ı or İ is required, caps lock never adds a dot to an i or takes one away.
+  claim if (@tables.required.has('ı') or @tables.required.has('İ'))
+      and @tables.keys[position][Int(level)] is some(carried)
+      and result is some(given) {
+    not (carried.char is 'i' | 'İ' and given.char is 'ı' | 'I')
+      and not (carried.char is 'ı' | 'I' and given.char is 'i' | 'İ')
+  }
+
   symbol = try @tables.keys[position][Int(level)]
   if is_caps_on and not symbol.is_dead {
     Symbol { char: @pairs.swapped(symbol.char) }
