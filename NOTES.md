@@ -4,9 +4,6 @@
 - **What is "shortest"?** Taken as the fewest keystrokes, where a key with its modifiers held is one
   and each press of caps lock is one. A way has to leave caps lock off, so that ways can be joined
   into words. Counting each finger press would sometimes choose another way.
-- **Should a layout that requires ı or İ be refused if it pairs i with I?** The spec says that caps
-  lock follows the layout's own pairs, and a German layout with Turkish letters for names would want
-  that pair. So it compiles, with a warning.
 - **Should an accent on the dotless I give Î?** In the shipped layouts, `dead:^` and then I or İ both
   type Î, though only i, and not ı, gives î. So under caps lock both kinds of i become Î, and `ways`
   teaches Î from the dotless I. The same goes for Ï, Í and Ì. It's kept, since Î is written as an I
@@ -29,6 +26,8 @@
 6. The compiled file holds the layout that was written: it decompiles to a source that compiles to
    the same file, and a damaged file is refused.
 7. A layout has all that its parent has, apart from what it changes.
+8. On a layout that requires ı or İ, caps lock never turns a dotted i (i, İ) into a dotless one
+   (ı, I), or a dotless one into a dotted one.
 
 ## Other rules
 - Names of keys and modifiers may be in capitals or not. Everything else is case-sensitive.
@@ -38,8 +37,10 @@
 - One layout can't give the same key, the same sequence or a pair for the same letter twice, and two
   layouts can't have the same name. Removing a sequence that wasn't inherited is refused too.
 - Only the first mistake in the sources is reported, but every missing letter is named.
-- Every source has to be well formed, but only the layout that's compiled has to type its alphabet and
-  be free of clashing sequences, so a parent may be incomplete.
+- Every source has to be well formed, but only the layout that's compiled has to type its alphabet,
+  keep the two kinds of i apart and be free of clashing sequences, so a parent may be incomplete.
+- A pair that confuses the two kinds of i is reported at the heading of the layout that's compiled,
+  since the pair's own line may be right for the parent that has it.
 - Of two ways with as many keystrokes, the one with fewer modifiers is preferred. So within a sequence,
   caps lock is pressed early if that saves a modifier, and otherwise as late as it can be.
 - A key that carries nothing at a level does nothing, and a waiting accent goes on waiting.
@@ -47,7 +48,8 @@
 - A replay stops at the first line that has a word that isn't a keystroke. Earlier lines are printed.
 - `replay` prints exactly what's typed, even a control character. `ways` and `decompile` print a
   character that can't be seen as its code.
-- A compiled file is held to the same rules as a source each time that it's read. It's also refused if
-  it lists a required letter twice, which the compiler never does. A hand-made file that encodes its
-  tables in another valid way is accepted, and recompiles to the usual bytes for the same tables.
+- A compiled file is held to the same rules as a source each time that it's read, even if an earlier
+  version wrote it. It's also refused if it lists a required letter twice, which the compiler never
+  does. A hand-made file that encodes its tables in another valid way is accepted, and recompiles to
+  the usual bytes for the same tables.
 - `compile` refuses to write over one of its sources.

@@ -47,6 +47,8 @@ A source is UTF-8 text with one or more layouts. Spaces separate its words.
   one with the same symbols. Required characters only add up.
 - Caps lock swaps each letter of a pair for the other, at any level, and changes nothing else. It acts
   before an accent does, so Turkish needs `sequence dead:^ İ -> Î`.
+- A layout that requires ı or İ is refused if, after inheritance, a pair joins a dotted i (i, İ) with
+  a dotless one (ı, I). Any other layout may have such a pair, as German does.
 - If no sequence fits, the accent is typed as it looks, and then the key acts as usual: `^x`.
 - A way types its character alone, and leaves caps lock off. The shortest has the fewest keystrokes.
 
@@ -65,13 +67,16 @@ rules that they refer to are in src/inheritance_rules.stet and src/typing_rules.
 - If no layout is named, every layout in the sources is the one that's compiled or an ancestor of it.
 - It's refused only if two layouts have one name, the name that's given is unknown, none is given and
   no layout descends from all the others, an ancestor is missing or its own descendant, a line removes
-  a sequence that isn't there, or sequences clash. A circle of parents isn't followed forever.
+  a sequence that isn't there, sequences clash, or a pair that's left confuses the two kinds of i
+  while ı or İ is required. A circle of parents isn't followed forever.
 
 **Proved of a layout's tables:**
 - They're refused as faulty if, and only if, a letter is in two pairs, paired with itself or listed
-  twice as required, or an accent sequence is both complete and the beginning of another.
+  twice as required, an accent sequence is both complete and the beginning of another, or ı or İ is
+  required and a pair joins a dotted i with a dotless one.
 - Caps lock swaps the letters of each pair, and never turns a key into a letter that it isn't paired
-  with. With the pairs i İ and ı I, it never adds or drops the dot.
+  with. If ı or İ is required, or the pairs are i İ and ı I, it never adds or drops the dot of the i
+  that a key gives.
 
 **Proved of typing,** for each keystroke and for a whole line:
 - An accent waits for as long as a sequence may follow. A complete sequence types its character. If

@@ -17,7 +17,7 @@ pub fn to_source(tables: Tables) -> Text {
     ["layout {tables.name}"],
     tables.required.chunks(required_per_line).map(chars => "require {spell_chars(chars)}"),
     key_lines,
-    tables.pairs.map(pair => "pair {spell_char(pair.small)} {spell_char(pair.capital)}"),
+    tables.pairs.map(pair => pair.spelled()),
     tables.sequences.map(sequence => {
       "sequence {spell_symbols(sequence.symbols)} -> {spell_char(sequence.char)}"
     }),

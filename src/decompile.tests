@@ -5,6 +5,7 @@ import ./families
 import ./helpers { sequence, tables_of }
 import ./inheritance
 import ./keys { Level, Position }
+import ./model
 import ./pairs { Pair }
 import ./source
 import ./symbols { Symbol }
@@ -56,6 +57,7 @@ test "what's decompiled compiles to the same bytes" (
     })
   }
 
+  if model.confuses_dots(tables) { return }  // These are neither compiled nor loaded.
   expect compiled.encode(recompiled(tables)) == compiled.encode(tables)
 }
 

@@ -3,6 +3,7 @@ import random
 import ./accents { Sequence }
 import ./helpers { symbols_of }
 import ./layout { Tables }
+import ./model
 import ./pairs { Pair }
 
 pub data Member {
@@ -12,7 +13,7 @@ pub data Member {
 }
 
 pub fn Member.is_refused(self) -> Bool {
-  @removes_too_much or @tables.sequences.any(one => {
+  @removes_too_much or model.confuses_dots(@tables) or @tables.sequences.any(one => {
     @tables.sequences.any(other => other != one and other.symbols.starts_with(one.symbols))
   })
 }

@@ -4,7 +4,7 @@ part proofs/inheritance
 import ./accents { Sequence, Symbols }
 import ./inheritance_rules {
   are_consistent, char_after, is_flattened, is_lineage, is_made_by, is_paired_after, is_required_by,
-  leave_no_clash, lines_of, names_differ, remove_only_what_is_there, symbol_after,
+  leave_dots_apart, leave_no_clash, lines_of, names_differ, remove_only_what_is_there, symbol_after,
 }
 import ./layout { Layout, Levels, Name, Tables }
 import ./pairs { Pair }
@@ -31,7 +31,8 @@ pub fn flatten(declarations: [Declaration], name: Str?) -> Layout {
   }
 
   // If it's clear which layout is meant, and all its ancestors are there, only its lines can be at
-  // fault. An ancestor's sequences may clash, as long as those that are left don't.
+  // fault. An ancestor's sequences may clash, and its pairs may confuse the two kinds of i, as long
+  // as those that are left don't.
   claim every wanted in declarations {
     every family: List<Int> {
       if names_differ(declarations)
@@ -64,6 +65,10 @@ pub fn flatten(declarations: [Declaration], name: Str?) -> Layout {
   Layout(draft.tables(declarations[chosen].name)) catch e {
     match e {
       accents.Ambiguous(clash) => fail draft.explain(clash)
+      layout.DotsMixed(mixed) => fail Mistake {
+        place: declarations[chosen].place,
+        message: "layout {declarations[chosen].name} {mixed.complaint()}",
+      }
       pairs.PairedTwice(_) => panic("a new pair replaces those that have its letters")
       layout.RequiredTwice(_) => panic("a draft keeps its required letters in a set")
     }
@@ -354,6 +359,7 @@ fn Draft.tables(self, name: Name) -> Tables {
   claim result.name == name and is_made_by(result, @applied)
   claim pairs.are_separate(result.pairs) and layout.are_distinct(result.required)
   claim accents.is_unambiguous(result.sequences) == leave_no_clash(@applied)
+  claim layout.keeps_dots_apart(result) == leave_dots_apart(@applied)
 
   Tables {
     name,

@@ -54,7 +54,14 @@ test "a sequence can be replaced or removed" {
 }
 
 test "required letters add up, and each counts once" {
-  expect child("require ı a ı").required == ['i', 'a', 'ı']
+  expect child("pair ı I\nrequire ı a ı").required == ['i', 'a', 'ı']
+}
+
+test "only the pairs that are left can confuse the two kinds of i" {
+  text = "{base}\nlayout middle extends base\nrequire ı\nlayout test extends middle\npair i İ"
+  expect complaint(text, "middle")
+    == "a:8: layout middle has `pair i I`, but Turkish needs `pair i İ` and `pair ı I`"
+  expect complaint(text, each("base", "test")) == "accepted"
 }
 
 test "a sequence that clashes with an inherited one is refused, with both places" {

@@ -98,9 +98,10 @@ pub spec fn is_required_by(lines: [Statement], char: Char) -> Bool {
   any line in lines { line.change is :required(chars) and chars.has(char) }
 }
 
-// Each sequence that's removed was there, and none that remains is the beginning of another.
+// Each sequence that's removed was there, none that remains is the beginning of another, and no
+// pair that remains confuses the two kinds of i if ı or İ is required.
 pub spec fn are_consistent(lines: [Statement]) -> Bool {
-  remove_only_what_is_there(lines) and leave_no_clash(lines)
+  remove_only_what_is_there(lines) and leave_no_clash(lines) and leave_dots_apart(lines)
 }
 
 pub spec fn remove_only_what_is_there(lines: [Statement]) -> Bool {
@@ -115,6 +116,14 @@ pub spec fn leave_no_clash(lines: [Statement]) -> Bool {
       if char_after(lines, one) is not none and char_after(lines, other) is not none {
         one == other or not one.is_prefix_of(other)
       }
+    }
+  }
+}
+
+pub spec fn leave_dots_apart(lines: [Statement]) -> Bool {
+  if is_required_by(lines, 'ı') or is_required_by(lines, 'İ') {
+    every pair: Pair {
+      if is_paired_after(lines, pair) { not pairs.mixes_dots(pair) }
     }
   }
 }

@@ -39,8 +39,22 @@ pub data RequiredTwice { letter: Char }
 
 pub spec fn are_distinct(letters: [Char]) -> Bool { letters.all_distinct(letter => letter) }
 
-// Tables in which each letter has one partner at most and is required once at most, and no sequence
-// begins another.
+// A pair joins a dotted i with a dotless one, though the alphabet tells those apart.
+pub data DotsMixed { pair: Pair }
+
+// This follows the layout's name in a message.
+pub fn DotsMixed.complaint(self) -> Text {
+  "has `{@pair.spelled()}`, but Turkish needs `pair i İ` and `pair ı I`"
+}
+
+pub spec fn keeps_dots_apart(tables: Tables) -> Bool {
+  if tables.required.has('ı') or tables.required.has('İ') {
+    every pair in tables.pairs { not pairs.mixes_dots(pair) }
+  }
+}
+
+// Tables in which each letter has one partner at most and is required once at most, no sequence
+// begins another, and no pair confuses the two kinds of i if the alphabet has both.
 pub type Layout {
   pub readonly tables: Tables,
   pub readonly pairs: Pairs,
@@ -50,6 +64,7 @@ pub type Layout {
   claim is_permutation(@accents.sequences, @tables.sequences)
   claim accents.is_unambiguous(@tables.sequences)
   claim are_distinct(@tables.required)
+  claim keeps_dots_apart(@tables)
 
 pub fn Layout.new(tables: Tables) -> Layout {
   claim if succeeds { result.tables == tables }
@@ -58,13 +73,20 @@ pub fn Layout.new(tables: Tables) -> Layout {
   claim succeeds
     == (pairs.are_separate(tables.pairs)
       and accents.is_unambiguous(tables.sequences)
-      and are_distinct(tables.required))
+      and are_distinct(tables.required)
+      and keeps_dots_apart(tables))
   claim if fails pairs.PairedTwice(_) { not pairs.are_separate(tables.pairs) }
   claim if fails accents.Ambiguous(clash) { accents.is_among(clash, tables.sequences) }
   claim if fails RequiredTwice(_) { not are_distinct(tables.required) }
+  claim if fails DotsMixed(mixed) {
+    not keeps_dots_apart(tables) and tables.pairs.has(mixed.pair) and pairs.mixes_dots(mixed.pair)
+  }
 
   refuse_repeats(tables.required)
-  Layout { tables, pairs: Pairs(tables.pairs), accents: Accents(tables.sequences) }
+  checked_pairs = Pairs(tables.pairs)
+  checked_accents = Accents(tables.sequences)
+  refuse_mixed_dots(tables)
+  Layout { tables, pairs: checked_pairs, accents: checked_accents }
 }
 
 fn refuse_repeats(required: [Char]) {
@@ -78,6 +100,20 @@ fn refuse_repeats(required: [Char]) {
     seen.add(letter)
   }
 }
+
+// That's what comes of extending a Latin layout and forgetting the Turkish pairs.
+fn refuse_mixed_dots(tables: Tables) {
+  if not tables.required.any(char => char is 'ı' | 'İ') { return }
+  for pair in tables.pairs {
+    if (is_dotted_i(pair.small) and is_dotless_i(pair.capital))
+        or (is_dotless_i(pair.small) and is_dotted_i(pair.capital)) {
+      fail DotsMixed { pair }
+    }
+  }
+}
+
+fn is_dotted_i(char: Char) -> Bool { char is 'i' | 'İ' }
+fn is_dotless_i(char: Char) -> Bool { char is 'ı' | 'I' }
 
 // Returns what a key gives when it's pressed.
 pub fn Layout.symbol_at(self, position: Position, level: Level, is_caps_on: Bool) -> Symbol? {
@@ -109,16 +145,3 @@ pub fn Layout.symbol_at(self, position: Position, level: Level, is_caps_on: Bool
     symbol
   }
 }
-
-// Returns the pairs that join a dotted i to a dotless one, if the alphabet tells those apart.
-// That's what comes of extending a Latin layout and forgetting the Turkish pairs.
-pub fn Layout.doubtful_pairs(self) -> List<Pair> {
-  if not @tables.required.any(char => char is 'ı' | 'İ') { return [] }
-  @tables.pairs.filter(pair => {
-    (is_dotted_i(pair.small) and is_dotless_i(pair.capital))
-      or (is_dotless_i(pair.small) and is_dotted_i(pair.capital))
-  })
-}
-
-fn is_dotted_i(char: Char) -> Bool { char is 'i' | 'İ' }
-fn is_dotless_i(char: Char) -> Bool { char is 'ı' | 'I' }

@@ -7,7 +7,7 @@ import ./compiled
 import ./decompile
 import ./inheritance
 import ./keys
-import ./layout { Layout, RequiredTwice, composed_name }
+import ./layout { DotsMixed, Layout, RequiredTwice, composed_name }
 import ./pairs
 import ./source { Declaration }
 import ./symbols
@@ -68,11 +68,6 @@ data Failure { trouble: Trouble, message: Text }
 fn compile(sources: [cli.File], options: Compile) {
   layout = read_layout(sources, options.layout.map(name => composed_name(name)))
   _ = find_ways(layout)
-  for pair in layout.doubtful_pairs() {
-    warn(
-      "caps lock turns {pair.small} into {pair.capital}: Turkish needs `pair i İ` and `pair ı I`"
-    )
-  }
 
   out = options.out.path()
   {
@@ -137,6 +132,7 @@ fn load(file: cli.File) -> Layout {
   layout = Layout(tables) catch e {
     fault = match e {
       RequiredTwice(repeat) => "requires {symbols.spell_char(repeat.letter)} twice"
+      DotsMixed(mixed) => mixed.complaint()
       pairs.PairedTwice(_) | accents.Ambiguous(_) => "contradicts itself"
     }
 

@@ -238,26 +238,25 @@ test "a decompiled layout needs no parents, and compiles to the same file" with 
   })
 }
 
-test "pairing a dotted i with a dotless one is obeyed, with a warning if ı or İ is required"
+test "a dotted i may be paired with a dotless one only if neither ı nor İ is required"
     with scenarios {
-  (lines, warning, typed) = each(
+  (lines, refused_pair, typed) = each(
     ("pair i I\nrequire i I", "", "I"),
     ("pair i İ\npair ı I\nrequire ı İ", "", "İ"),
-    ("pair i I\nrequire ı", "i into I", "I"),
-    ("pair ı İ\nrequire İ", "ı into İ", "i"),
-    ("pair I i\nrequire İ", "I into i", "I"),
-    ("pair İ ı\nrequire ı", "İ into ı", "i"),
+    ("pair i I\nrequire ı", "i I", ""),
+    ("pair ı İ\nrequire İ", "ı İ", ""),
+    ("pair I i\nrequire İ", "I i", ""),
+    ("pair İ ı\nrequire ı", "İ ı", ""),
   )
-  stderr = if warning.is_empty() {
-    ""
-  } else {
-    "keylay: warning: caps lock turns {warning}: Turkish needs `pair i İ` and `pair ı I`\n"
-  }
-
   with_tool(() => {
     write_file("mine", "layout mine\nkey D01 i I ı İ\n{lines}")
-    expect run_command("compile mine -o out") == CommandResult { stderr }
-    expect run_command("replay out caps D01") == CommandResult { stdout: "{typed}\n" }
+    if refused_pair.is_empty() {
+      expect run_command("compile mine -o out") == CommandResult {}
+      expect run_command("replay out caps D01") == CommandResult { stdout: "{typed}\n" }
+    } else {
+      expect run_command("compile mine -o out")
+        == failure(1, "mine:1: layout mine has `pair {refused_pair}`, but {turkish_needs}")
+    }
   })
 }
 

@@ -84,3 +84,11 @@ pub fn keystrokes_on(tables: Tables) -> List<Keystroke> {
 
   keystrokes
 }
+
+// Returns true if ı or İ is required, and a pair joins a dotted i with a dotless one.
+pub fn confuses_dots(tables: Tables) -> Bool {
+  (tables.required.has('ı') or tables.required.has('İ')) and tables.pairs.any(pair => {
+    both = [pair.small, pair.capital]
+    (both.has('i') or both.has('İ')) and (both.has('ı') or both.has('I'))
+  })
+}

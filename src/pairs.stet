@@ -1,7 +1,11 @@
 // A layout's letter pairs, which are all that caps lock knows about capitals. Unicode's own case
 // rules are never used, since they would turn a Turkish i into I.
+import ./symbols { spell_char }
 
 pub data Pair { small: Char, capital: Char }
+
+// Returns the line that gives this pair in a source.
+pub fn Pair.spelled(self) -> Text { "pair {spell_char(@small)} {spell_char(@capital)}" }
 
 // A letter is in two pairs, or is paired with itself.
 pub data PairedTwice { letter: Char }
@@ -15,6 +19,12 @@ pub spec fn share_a_letter(one: Pair, other: Pair) -> Bool {
     or one.small == other.capital
     or one.capital == other.small
     or one.capital == other.capital
+}
+
+// The pair joins a dotted i with a dotless one, in either order.
+pub spec fn mixes_dots(pair: Pair) -> Bool {
+  share_a_letter(pair, Pair { small: 'i', capital: 'İ' })
+    and share_a_letter(pair, Pair { small: 'ı', capital: 'I' })
 }
 
 // No letter is in two pairs, or is paired with itself.

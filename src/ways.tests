@@ -1,6 +1,6 @@
 import random
 import ./helpers { sequence, tables_of }
-import ./layout { Tables }
+import ./layout { DotsMixed, Tables }
 import ./model { Keyboard }
 
 fn spelled_ways(tables: Tables) -> List<Text> {
@@ -50,9 +50,7 @@ test "of a key and a sequence, or two sequences, with as many keystrokes, the ea
 }
 
 test "every missing letter is named, and an I doesn't do for an İ" {
-  expect spelled_ways(tables_of(["i I"], pairs: "iI", required: "ıiIİ")) fails Untypeable {
-    chars: ['ı', 'İ'],
-  }
+  expect spelled_ways(tables_of(["i I"], required: "ıiIİ")) fails Untypeable { chars: ['ı', 'İ'] }
 }
 
 test "a sequence doesn't count if one of its symbols is on no key" {
@@ -113,7 +111,13 @@ fn least_efforts(tables: Tables) -> Map<Char, (Int, Int)> {
 fn expect_best_ways(tables: Tables) {
   least = least_efforts(tables)
   for char in model.letters.chars {
-    layout = Layout(Tables { ..tables, required: [char] })
+    requiring = Tables { ..tables, required: [char] }
+    if model.confuses_dots(requiring) {
+      expect Layout(requiring) fails DotsMixed { .. }
+      continue
+    }
+
+    layout = Layout(requiring)
     best = least.get(char) else {
       expect find(layout) fails Untypeable { chars: [char] }
       continue
