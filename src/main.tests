@@ -302,3 +302,24 @@ test "a layout that requires neither ı nor İ may pair i with I" with scenarios
       == CommandResult { stdout: "iIıİ\n" }
   })
 }
+
+fn lacking(name: Str, lines: Str) -> CommandResult {
+  CommandResult { stderr: "keylay: warning: layout {name} lacks {lines}, which caps lock needs\n" }
+}
+
+test "a layout that requires ı or İ is warned of each Turkish pair that it lacks" with scenarios {
+  keys = "key C11 i İ\nkey D08 ı I"
+  (own, missing) = each(
+    ("pair ı I", "`pair i İ`"),
+    ("pair i İ", "`pair ı I`"),
+    ("pair i a", "`pair i İ` and `pair ı I`"),
+  )
+  with_tool(() => {
+    write_file(
+      "a",
+      "layout base\n{keys}\npair i I\nlayout school extends base\nrequire i İ ı I\n{own}",
+    )
+    expect run_command("compile a -o out") == lacking("school", missing)
+    expect run_command("replay out C11 D08") == CommandResult { stdout: "iı\n" }
+  })
+}
