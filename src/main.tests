@@ -323,3 +323,29 @@ test "a layout that requires ı or İ is warned of each Turkish pair that it lac
     expect run_command("replay out C11 D08") == CommandResult { stdout: "iı\n" }
   })
 }
+
+test "if ı or İ is required, caps lock gets every i right, or the compiler says why not"
+    with scenarios {
+  letters = ['i', 'İ', 'ı', 'I', 'a']
+  (one, other) = (letters[each(0..5)], letters[each(0..5)])
+  own = if one == other { "" } else { "pair {one} {other}" }
+  inherited = each("", "pair i I", "pair i İ", "pair I ı", "pair İ i\npair ı I")
+  required = each('ı', 'İ')
+  with_tool(() => {
+    write_file("a", "layout base\nkey D01 i İ ı I\nrequire {required}\n{inherited}")
+    write_file("b", "layout mine extends base\n{own}")
+    outcome = run_command("compile a b -o out")
+    if outcome.exit_code != 0 {
+      expect outcome.exit_code == 1 and outcome.stderr.ends_with("{turkish_needs}\n")
+      expect read_file_bytes("out") is none
+      return
+    }
+
+    typed = run_command("replay out caps D01 shift+D01 altgr+D01 shift+altgr+D01").stdout
+    expect not typed.char_list()[..2].any(char => char is 'ı' | 'I')
+    expect not typed.char_list()[2..].any(char => char is 'i' | 'İ')
+    expect outcome.stderr.is_empty() == (typed == "İiIı\n")
+    expect outcome.stderr.contains("`pair i İ`") == not typed.starts_with("İi")
+    expect outcome.stderr.contains("`pair ı I`") == not typed.ends_with("Iı\n")
+  })
+}
