@@ -41,6 +41,7 @@
   keep the two kinds of i apart and be free of clashing sequences, so a parent may be incomplete.
 - A pair that confuses the two kinds of i is reported at the heading of the layout that's compiled,
   since the pair's own line may be right for the parent that has it.
+- Only `compile` warns of a missing pair of i. A pair counts in either order, so `pair İ i` will do.
 - Of two ways with as many keystrokes, the one with fewer modifiers is preferred. So within a sequence,
   caps lock is pressed early if that saves a modifier, and otherwise as late as it can be.
 - A key that carries nothing at a level does nothing, and a waiting accent goes on waiting.

@@ -49,6 +49,7 @@ A source is UTF-8 text with one or more layouts. Spaces separate its words.
   before an accent does, so Turkish needs `sequence dead:^ İ -> Î`.
 - A layout that requires ı or İ is refused if, after inheritance, a pair joins a dotted i (i, İ) with
   a dotless one (ı, I). Any other layout may have such a pair, as German does.
+- If it requires ı or İ and only lacks `pair i İ` or `pair ı I`, it compiles with a warning.
 - If no sequence fits, the accent is typed as it looks, and then the key acts as usual: `^x`.
 - A way types its character alone, and leaves caps lock off. The shortest has the fewest keystrokes.
 
@@ -102,6 +103,6 @@ rules that they refer to are in src/inheritance_rules.stet and src/typing_rules.
 **Only tested:** what source text and the names of keystrokes mean, that a decompiled table compiles
 to the same bytes, that damage changes the checksum, that a failed write leaves the old table, that a
 source isn't written over, that a message names the right layout and line, that very long input
-doesn't hang it, the warning about i, the shipped layouts, and how the commands pass on their arguments
+doesn't hang it, the warning about a missing pair of i, the shipped layouts, and how the commands pass on their arguments
 and what they print. Typing, ways and inheritance are also tested on random layouts, against plain
 versions in src/model.tests and src/families.tests.

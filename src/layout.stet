@@ -103,7 +103,7 @@ fn refuse_repeats(required: [Char]) {
 
 // That's what comes of extending a Latin layout and forgetting the Turkish pairs.
 fn refuse_mixed_dots(tables: Tables) {
-  if not tables.required.any(char => char is 'ı' | 'İ') { return }
+  if not needs_turkish_pairs(tables) { return }
   for pair in tables.pairs {
     if (is_dotted_i(pair.small) and is_dotless_i(pair.capital))
         or (is_dotless_i(pair.small) and is_dotted_i(pair.capital)) {
@@ -112,6 +112,7 @@ fn refuse_mixed_dots(tables: Tables) {
   }
 }
 
+fn needs_turkish_pairs(tables: Tables) -> Bool { tables.required.any(char => char is 'ı' | 'İ') }
 fn is_dotted_i(char: Char) -> Bool { char is 'i' | 'İ' }
 fn is_dotless_i(char: Char) -> Bool { char is 'ı' | 'I' }
 
@@ -144,4 +145,12 @@ pub fn Layout.symbol_at(self, position: Position, level: Level, is_caps_on: Bool
   } else {
     symbol
   }
+}
+
+const turkish_pairs = [Pair { small: 'i', capital: 'İ' }, Pair { small: 'ı', capital: 'I' }]
+
+// Returns the pairs of i that the alphabet calls for, and that the layout has in neither order.
+pub fn Layout.missing_pairs(self) -> List<Pair> {
+  if not needs_turkish_pairs(@tables) { return [] }
+  turkish_pairs.filter(pair => @pairs.swapped(pair.small) != pair.capital)
 }

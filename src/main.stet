@@ -68,6 +68,10 @@ data Failure { trouble: Trouble, message: Text }
 fn compile(sources: [cli.File], options: Compile) {
   layout = read_layout(sources, options.layout.map(name => composed_name(name)))
   _ = find_ways(layout)
+  missing = layout.missing_pairs().map(pair => "`{pair.spelled()}`")
+  if not missing.is_empty() {
+    warn("layout {layout.tables.name} lacks {missing.join(" and ")}, which caps lock needs")
+  }
 
   out = options.out.path()
   {
