@@ -349,3 +349,13 @@ test "if ı or İ is required, caps lock gets every i right, or the compiler say
     expect outcome.stderr.contains("`pair ı I`") == not typed.ends_with("Iı\n")
   })
 }
+
+test "Î is taught from the i key, and an accent and then I is typed as it looks" with scenarios {
+  (arrangement, dotless, dotted) = each(("q", "D08", "C11"), ("f", "D04", "C02"))
+  with_tool(() => {
+    compile_turkish(arrangement)
+    expect run_command("ways {arrangement}.klay").stdout.contains("\nÎ\tshift+E03 shift+{dotted}\n")
+    expect run_command("replay {arrangement}.klay shift+E03 {dotless} caps shift+E03 {dotless}")
+      == CommandResult { stdout: "^ı^I\n" }
+  })
+}
