@@ -3,6 +3,7 @@ import server/scenarios {
   CommandResult, check_all_or_nothing, check_concurrent, read_file, read_file_bytes, run_command,
   write_file,
 }
+import unicode
 import ./helpers { sequence, tables_of }
 
 const shipped: [(Str, [u8])] = embed "../layouts/"
@@ -357,5 +358,30 @@ test "Î is taught from the i key, and an accent and then I is typed as it looks
     expect run_command("ways {arrangement}.klay").stdout.contains("\nÎ\tshift+E03 shift+{dotted}\n")
     expect run_command("replay {arrangement}.klay shift+E03 {dotless} caps shift+E03 {dotless}")
       == CommandResult { stdout: "^ı^I\n" }
+  })
+}
+
+test "in the shipped layouts, caps lock gives the Turkish capital of whatever an accent types"
+    with scenarios {
+  arrangement = each("q", "f")
+  with_tool(() => {
+    compile_turkish(arrangement)
+    file = read_file_bytes("{arrangement}.klay") else panic("it was just compiled")
+    tables = compiled.decode(file)
+    var dead_keys = List<Text>(), letter_keys = List<Text>()
+    for position, levels in tables.keys {
+      for level in keys.Level.all {
+        symbol = levels[Int(level)] else continue
+        keystroke = keys.Keystroke.key(position, level).spelled()
+        if symbol.is_dead { dead_keys.push(keystroke) }
+        if level is :plain and unicode.is_lower(symbol.char) { letter_keys.push(keystroke) }
+      }
+    }
+
+    expect dead_keys.size == 5 and letter_keys.size == 32
+    line = dead_keys.flat_map(dead => letter_keys.map(letter => "{dead} {letter}")).join(" ")
+    small = run_command("replay {arrangement}.klay", input: line).stdout
+    expect run_command("replay {arrangement}.klay", input: "caps {line}").stdout
+      == unicode.upper(small.replace("i", "İ"))
   })
 }
