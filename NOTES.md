@@ -4,10 +4,6 @@
 - **What is "shortest"?** Taken as the fewest keystrokes, where a key with its modifiers held is one
   and each press of caps lock is one. A way has to leave caps lock off, so that ways can be joined
   into words. Counting each finger press would sometimes choose another way.
-- **Should an accent on the dotless I give Î?** In the shipped layouts, `dead:^` and then I or İ both
-  type Î, though only i, and not ı, gives î. So under caps lock both kinds of i become Î, and `ways`
-  teaches Î from the dotless I. The same goes for Ï, Í and Ì. It's kept, since Î is written as an I
-  with an accent. To allow only İ, add `sequence dead:^ I -> none` and so on to turkish.layout.
 - **Which keyboards do the schools have?** Taken as the 105-key ISO keyboard, with Shift and AltGr.
   Any other key name is refused, so that a misspelled key can't make a letter seem typeable. The shipped
   plain and shift levels are those of X11's Turkish Q and F, except that ^ is a dead key here. Their
@@ -44,6 +40,8 @@
 - Only `compile` warns of a missing pair of i. A pair counts in either order, so `pair İ i` will do.
 - Of two ways with as many keystrokes, the one with fewer modifiers is preferred. So within a sequence,
   caps lock is pressed early if that saves a modifier, and otherwise as late as it can be.
+- In the shipped Turkish layouts, only İ takes an accent to give Î, Ï, Í or Ì. An accent and then I is
+  typed as it looks, as in `^I`. In latin, it's I that takes the accent.
 - A key that carries nothing at a level does nothing, and a waiting accent goes on waiting.
 - An accent that's still waiting at the end of a replayed line isn't typed, and gets a warning.
 - A replay stops at the first line that has a word that isn't a keystroke. Earlier lines are printed.

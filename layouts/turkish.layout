@@ -20,3 +20,9 @@ sequence dead:^ İ -> Î
 sequence dead:¨ İ -> Ï
 sequence dead:´ İ -> Í
 sequence dead:` İ -> Ì
+
+// I is the capital of ı, which takes no accent, so these remove latin's sequences for it.
+sequence dead:^ I -> none
+sequence dead:¨ I -> none
+sequence dead:´ I -> none
+sequence dead:` I -> none
