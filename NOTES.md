@@ -28,6 +28,8 @@
 ## Other rules
 - Names of keys and modifiers may be in capitals or not. Everything else is case-sensitive.
 - A letter that was saved as a base and a combining accent is read as the one composed character.
+- Four letters can't be seen: U+115F, U+1160, U+3164 and U+FFA0. A layout's name may have them as those
+  codes, as in `aU+3164b`, which is how `decompile` writes them. No other code is read in a name.
 - A source's lines end with LF or CR LF. Any other line break within a line is refused, even in a
   comment, where it would hide what looks like the next line. A key can carry one by its code.
 - One layout can't give the same key, the same sequence or a pair for the same letter twice, and two

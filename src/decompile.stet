@@ -1,6 +1,6 @@
 // Writes tables as the source of one layout that inherits nothing.
 import ./keys
-import ./layout { Levels, Tables }
+import ./layout { Levels, Tables, spell_name }
 import ./symbols { spell_char, spell_chars, spell_symbols }
 
 const required_per_line = 32
@@ -14,7 +14,7 @@ pub fn to_source(tables: Tables) -> Text {
   }
 
   sections: List<List<Text>> = [
-    ["layout {tables.name}"],
+    ["layout {spell_name(tables.name)}"],
     tables.required.chunks(required_per_line).map(chars => "require {spell_chars(chars)}"),
     key_lines,
     tables.pairs.map(pair => pair.spelled()),

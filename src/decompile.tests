@@ -1,4 +1,5 @@
 import random
+import unicode
 import ./accents { Sequence }
 import ./compiled
 import ./families
@@ -36,6 +37,15 @@ test "characters that look like the source's own marks come back as they were" {
   tables =
     tables_of(["/ / # dead:/", "U + U+000A U+FEFF"], "->", [sequence("dead:- - >", '>')], "// \r")
   expect recompiled(tables) == Tables { ..tables, required: ['/', ' ', '\r'] }
+}
+
+test "a name comes back as it was, whatever letters it has" {
+  var name = "U"
+  for code in 0..0x110000 {
+    if Char.of(u32(code)) is some(char) and unicode.is_letter(char) { name.push_char(char) }
+  }
+
+  expect recompiled(Tables { name }).name == name
 }
 
 test "what's decompiled compiles to the same bytes" (

@@ -7,7 +7,7 @@ import ./compiled
 import ./decompile
 import ./inheritance
 import ./keys
-import ./layout { DotsMixed, Layout, RequiredTwice, composed_name }
+import ./layout { DotsMixed, Layout, RequiredTwice, read_name }
 import ./pairs
 import ./source { Declaration }
 import ./symbols
@@ -66,7 +66,7 @@ table Trouble  | exit_code: u8 {
 data Failure { trouble: Trouble, message: Text }
 
 fn compile(sources: [cli.File], options: Compile) {
-  layout = read_layout(sources, options.layout.map(name => composed_name(name)))
+  layout = read_layout(sources, options.layout.map(name => read_name(name)))
   _ = find_ways(layout)
   missing = layout.missing_pairs().map(pair => "`{pair.spelled()}`")
   if not missing.is_empty() {

@@ -105,6 +105,18 @@ test "a layout's name may be saved or asked for with combining accents" with sce
   })
 }
 
+test "a name's letter that can't be seen is decompiled, and read, as its code" with scenarios {
+  asked_for = each("UU+3164A", "U\u{3164}A")
+  with_tool(() => {
+    write_file("in", compiled.encode(layout.Tables { name: "U\u{3164}A" }))
+    expect run_command("decompile in") == CommandResult { stdout: "layout UU+3164A\n" }
+
+    write_file("flat", "layout UU+3164A\nlayout other extends UU+3164A")
+    expect run_command("compile flat -l {asked_for} -o again") == CommandResult {}
+    expect read_file_bytes("again") == read_file_bytes("in")
+  })
+}
+
 test "a source is never overwritten" with scenarios {
   with_tool(() => {
     write_file("mine", "layout mine")

@@ -1,7 +1,7 @@
 // Reads the text in which layouts are written. README.md describes it.
 import ./accents { Symbols }
 import ./keys { Position }
-import ./layout { Name, composed_name }
+import ./layout { Name, read_name }
 import ./pairs { Pair }
 import ./symbols { Symbol }
 
@@ -175,7 +175,7 @@ fn parse_sequence(words: [Str]) -> Change {
 }
 
 fn parse_name(word: Str) -> Name {
-  Name.of(composed_name(word))
+  Name.of(read_name(word))
     else fail BadLine { message: "`{word}` isn't a name: use letters, digits, - and _" }
 }
 

@@ -34,6 +34,7 @@ test "a line that can't be read is refused, with its place" {
     ("layout", "expected `layout NAME` or"),
     ("layout b extends", "expected `layout NAME` or"),
     ("layout b/c", "`b/c` isn't a name"),
+    ("layout U+0062", "`U+0062` isn't a name"),
     ("keys D01 q", "`keys` isn't one of"),
     ("key", "expected `key NAME`"),
     ("key D01", "expected `key NAME`"),
