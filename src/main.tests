@@ -397,3 +397,27 @@ test "in the shipped layouts, caps lock gives the Turkish capital of whatever an
       == unicode.upper(small.replace("i", "İ"))
   })
 }
+
+test "a character that can't be seen is refused, and doesn't shift a key's levels" with scenarios {
+  (char, code) = each(('\u{a0}', "U+00A0"), ('\u{200b}', "U+200B"))
+  with_tool(() => {
+    write_file("mine", "layout mine extends turkish-q\nrequire ə\nkey C03 same same {char} ə\n")
+    expect run_command("compile {turkish} mine -l mine -o out")
+      == failure(1, "mine:3: {code} can't be seen: remove it, or write it as its code")
+    expect read_file_bytes("out") is none
+  })
+}
+
+test "comments, tabs, codes, a byte-order mark and combining accents are read" with scenarios {
+  lines = [
+    "\u{feff}layout school // no\u{a0}break, zero\u{200b}width",
+    "require U+00A0 s\u{327}",
+    "key space U+0020 U+0020 U+00A0",
+    "key C10\ts\u{327} Ş",
+  ]
+  with_tool(() => {
+    write_file("a", lines.join("\n"))
+    expect run_command("compile a -o out") == CommandResult {}
+    expect run_command("ways out") == CommandResult { stdout: "U+00A0\taltgr+space\nş\tC10\n" }
+  })
+}
