@@ -98,6 +98,47 @@ test "every kind of line means the same if its letter is saved with a combining 
   expect parse("a", unicode.nfd(text)) == parse("a", text)
 }
 
+fn unseen(line: Int, char: Char) -> Text {
+  "a:{line}: U+{Int(char).hex(4).upper_ascii()} can't be seen: remove it, or write it as its code"
+}
+
+test "a character takes up a level only if it can be seen, or is a combining accent" {
+  set_time_limit(120s)
+  for code in 0..0x110000 {
+    char = Char.of(u32(code)) else continue
+    if " \t\n\r\u{b}\u{c}\u{85}\u{2028}\u{2029}".char_list().has(char) { continue }
+
+    // Separators, controls, formats, and private and unassigned codes leave no mark of their own.
+    kind = unicode.category(char).label
+    line = "key D01 {char} a"
+    if kind.starts_with("Z") or kind.starts_with("C") or unicode.is_default_ignorable(char) {
+      expect complaint("layout a\n{line}") == unseen(2, char)
+    } else {
+      expect changes(line)
+        == [:key(13, [:carries(Symbol { char }), :carries(Symbol { char: 'a' })])]
+    }
+  }
+}
+
+test "a character that can't be seen is refused anywhere but in a comment, and the first is named" {
+  char = each('\u{0}', '\u{a0}', '\u{ad}', '\u{200b}', '\u{3164}', '\u{fe0f}', '\u{feff}')
+  line = each(
+    "",
+    "layout b extends a",
+    "key D01 same dead:^ / U+0020",
+    "pair a A",
+    "sequence dead:^ a -> x",
+    "require a",
+  )
+  for at in 0..=line.size {
+    expect complaint("layout a\n{line[..at]}{char}{line[at..]} \u{2060}\n\u{2060}")
+      == unseen(2, char)
+  }
+
+  expect complaint("layout a\n{line} {char}// ours") == unseen(2, char)
+  expect parse("a", "layout a\n{line} //{char} {char}") == parse("a", "layout a\n{line}")
+}
+
 test "any jumble of words is read or refused" (picks: List<u8>, noise: Text) {
   words = "layout extends key pair sequence require D01 a İ dead:^ -> none same // U+ \n \n".split(
     ' '
