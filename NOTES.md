@@ -8,8 +8,6 @@
   Any other key name is refused, so that a misspelled key can't make a letter seem typeable. The shipped
   plain and shift levels are those of X11's Turkish Q and F, except that ^ is a dead key here. Their
   AltGr levels differ from X11's, which has â, î and û on keys of their own.
-- **Should a space that can't be seen have to be written as its code?** Only ASCII spaces and tabs
-  separate words, so a no-break space that's pasted into a `key` line as a word takes up a level.
 - **Is a letter ever more than one Unicode character?** Taken as no, which holds for Turkish.
 
 ## Rules that must always hold
@@ -28,6 +26,9 @@
 ## Other rules
 - Names of keys and modifiers may be in capitals or not. Everything else is case-sensitive.
 - A letter that was saved as a base and a combining accent is read as the one composed character.
+- Outside a comment, a character that can't be seen is refused unless it's written as its code. That
+  includes marks that aren't accents, such as the variation selector U+FE0F, and a byte-order mark
+  anywhere but at the start. A combining accent is read as it is, even alone.
 - Four letters can't be seen: U+115F, U+1160, U+3164 and U+FFA0. A layout's name may have them as those
   codes, as in `aU+3164b`, which is how `decompile` writes them. No other code is read in a name.
 - A source's lines end with LF or CR LF. Any other line break within a line is refused, even in a

@@ -41,7 +41,9 @@ A source is UTF-8 text with one or more layouts. Spaces separate its words.
     sequence dead:˘ g -> ğ                // A dead key, and one or more symbols after it.
     sequence dead:~ n -> none             // This removes an inherited sequence.
 
-- Any character can be written as its code, as a space has to be: `U+0020`.
+- Any character can be written as its code, as a space has to be: `U+0020`. So does any other that
+  can't be seen, such as a no-break or zero-width space, or the source is refused. Comments may have
+  them, and a letter may be written with a combining accent.
 - A level that's `same` or left off is inherited, and one that's `none` carries nothing.
 - A pair replaces any inherited pair that has one of its letters, and a sequence replaces an inherited
   one with the same symbols. Required characters only add up.
@@ -100,9 +102,10 @@ rules that they refer to are in src/inheritance_rules.stet and src/typing_rules.
 
 **Checked on every run:** each way is also replayed before it's used. That check is proved to pass.
 
-**Only tested:** what source text and the names of keystrokes mean, that a decompiled table compiles
-to the same bytes, that damage changes the checksum, that a failed write leaves the old table, that a
-source isn't written over, that a message names the right layout and line, that very long input
-doesn't hang it, the warning about a missing pair of i, the shipped layouts, and how the commands pass on their arguments
-and what they print. Typing, ways and inheritance are also tested on random layouts, against plain
-versions in src/model.tests and src/families.tests.
+**Only tested:** what source text and the names of keystrokes mean, that a character that can't be
+seen is refused (tried with every character), that a decompiled table compiles to the same bytes,
+that damage changes the checksum, that a failed write leaves the old table, that a source isn't
+written over, that a message names the right layout and line, that very long input doesn't hang it,
+the warning about a missing pair of i, the shipped layouts, and how the commands pass on their
+arguments and what they print. Typing, ways and inheritance are also tested on random layouts,
+against plain versions in src/model.tests and src/families.tests.

@@ -52,6 +52,11 @@ pub fn parse(file: Str, text: Str) -> List<Declaration> {
     words = words_before_comment(line)
     if words.is_empty() { continue }
 
+    if first_unseen(words) is some(char) {
+      message = "{symbols.spell_char(char)} can't be seen: remove it, or write it as its code"
+      fail Mistake { place, message }
+    }
+
     if words[0] == "layout" {
       declarations.push(parse_heading(words[1..], place) catch e {
         fail Mistake { place, message: e.message }
@@ -95,6 +100,15 @@ fn words_before_comment(line: Str) -> List<Str> {
   var words = line.words().list()
   if words.find_where(word => word.starts_with("//")) is some(at) { words.truncate(at) }
   words
+}
+
+// Such a character would pass for a space or for nothing, and yet take up a level of a key.
+fn first_unseen(words: [Str]) -> Char? {
+  for word in words {
+    if word.chars.first_where(symbols.is_unseen) is some(char) { return char }
+  }
+
+  none
 }
 
 // Names the things that a line defines, none of which one layout may define twice.

@@ -31,12 +31,15 @@ pub fn spell_symbols(symbols: [Symbol]) -> Text {
 
 pub fn spell_chars(chars: [Char]) -> Text { chars.map(spell_char).join(" ") }
 
+// It leaves no mark of its own, and isn't the ordinary space. A combining accent does leave one.
+pub fn is_unseen(char: Char) -> Bool {
+  not unicode.is_printable(char) or unicode.is_default_ignorable(char)
+}
+
 // A character is written as itself if it can be seen by itself, and otherwise as its code.
 pub fn spell_char(char: Char) -> Text {
-  is_visible = unicode.is_printable(char)
-    and not unicode.is_default_ignorable(char)
-    and not unicode.category(char).label.starts_with("M")
-    and char != ' '
+  is_visible =
+    not is_unseen(char) and not unicode.category(char).label.starts_with("M") and char != ' '
   if is_visible { "{char}" } else { "U+{Int(char).hex(4).upper_ascii()}" }
 }
 
