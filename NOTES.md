@@ -1,14 +1,7 @@
 # Notes
 
 ## Open questions
-- **What is "shortest"?** Taken as the fewest keystrokes, where a key with its modifiers held is one
-  and each press of caps lock is one. A way has to leave caps lock off, so that ways can be joined
-  into words. Counting each finger press would sometimes choose another way.
-- **Which keyboards do the schools have?** Taken as the 105-key ISO keyboard, with Shift and AltGr.
-  Any other key name is refused, so that a misspelled key can't make a letter seem typeable. The shipped
-  plain and shift levels are those of X11's Turkish Q and F, except that ^ is a dead key here. Their
-  AltGr levels differ from X11's, which has â, î and û on keys of their own.
-- **Is a letter ever more than one Unicode character?** Taken as no, which holds for Turkish.
+None.
 
 ## Rules that must always hold
 1. Caps lock changes a letter only into its partner in the layout's own pairs, so i never becomes I
@@ -24,6 +17,13 @@
    (ı, I), or a dotless one into a dotted one.
 
 ## Other rules
+- Shortest means the fewest keystrokes, where a key with its modifiers held is one and each press of
+  caps lock is one. A way has to leave caps lock off, so that ways can be joined into words.
+- The keyboard is the 105-key ISO one, with Shift and AltGr. Any other key name is refused, so that a
+  misspelled key can't make a letter seem typeable.
+- The shipped plain and shift levels are those of X11's Turkish Q and F, except that ^ is a dead key.
+  The shipped AltGr levels are this project's own, and stay as they are.
+- A letter is one Unicode character.
 - Names of keys and modifiers may be in capitals or not. Everything else is case-sensitive.
 - A letter that was saved as a base and a combining accent is read as the one composed character.
 - Outside a comment, a character that can't be seen is refused unless it's written as its code. That
@@ -38,7 +38,9 @@
 - Only the first mistake in the sources is reported, but every missing letter is named.
 - Every source has to be well formed, but only the layout that's compiled has to type its alphabet,
   keep the two kinds of i apart and be free of clashing sequences, so a parent may be incomplete.
-- A pair that confuses the two kinds of i is reported at the heading of the layout that's compiled,
+- A layout that requires ı or İ, itself or through an ancestor, is refused if a pair that's left after
+  inheritance joins a dotted i with a dotless one. One that requires neither may, with no warning.
+- The first such pair is reported at the heading of the layout that's compiled,
   since the pair's own line may be right for the parent that has it.
 - Only `compile` warns of a missing pair of i. A pair counts in either order, so `pair İ i` will do.
 - Of two ways with as many keystrokes, the one with fewer modifiers is preferred. So within a sequence,
