@@ -33,6 +33,7 @@ pub fn spell_chars(chars: [Char]) -> Text { chars.map(spell_char).join(" ") }
 
 // It leaves no mark of its own, and isn't the ordinary space. A combining accent does leave one.
 pub fn is_unseen(char: Char) -> Bool {
+  if char is ' '..='~' { return false }  // Most of a source is ASCII, which needs no lookup.
   not unicode.is_printable(char) or unicode.is_default_ignorable(char)
 }
 
