@@ -22,7 +22,7 @@ None.
 - The keyboard is the 105-key ISO one, with Shift and AltGr. Any other key name is refused, so that a
   misspelled key can't make a letter seem typeable.
 - The shipped plain and shift levels are those of X11's Turkish Q and F, except that ^ is a dead key.
-  The shipped AltGr levels are this project's own, and stay as they are.
+  The shipped AltGr levels differ from X11's, and stay as they are.
 - A letter is one Unicode character.
 - Names of keys and modifiers may be in capitals or not. Everything else is case-sensitive.
 - A letter that was saved as a base and a combining accent is read as the one composed character.
@@ -40,8 +40,8 @@ None.
   keep the two kinds of i apart and be free of clashing sequences, so a parent may be incomplete.
 - A layout that requires ı or İ, itself or through an ancestor, is refused if a pair that's left after
   inheritance joins a dotted i with a dotless one. One that requires neither may, with no warning.
-- The first such pair is reported at the heading of the layout that's compiled,
-  since the pair's own line may be right for the parent that has it.
+- The first such pair is reported at the heading of the layout that's compiled, since the pair's own
+  line may be right for the parent that has it.
 - Only `compile` warns of a missing pair of i. A pair counts in either order, so `pair İ i` will do.
 - Of two ways with as many keystrokes, the one with fewer modifiers is preferred. So within a sequence,
   caps lock is pressed early if that saves a modifier, and otherwise as late as it can be.

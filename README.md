@@ -41,9 +41,8 @@ A source is UTF-8 text with one or more layouts. Spaces separate its words.
     sequence dead:˘ g -> ğ                // A dead key, and one or more symbols after it.
     sequence dead:~ n -> none             // This removes an inherited sequence.
 
-- Any character can be written as its code, as a space has to be: `U+0020`. So does any other that
-  can't be seen, such as a no-break or zero-width space, or the source is refused. Comments may have
-  them, and a letter may be written with a combining accent.
+- Any character can be written as its code, as a space has to be: `U+0020`. Outside a comment, so does
+  any other that can't be seen, such as a no-break or zero-width space, or the source is refused.
 - A level that's `same` or left off is inherited, and one that's `none` carries nothing.
 - A pair replaces any inherited pair that has one of its letters, and a sequence replaces an inherited
   one with the same symbols. Required characters only add up.

@@ -64,7 +64,7 @@ pub spec fn keeps_dots_apart(tables: Tables) -> Bool {
 }
 
 // Tables in which each letter has one partner at most and is required once at most, no sequence
-// begins another, and no pair confuses the two kinds of i if the alphabet has both.
+// begins another, and no pair confuses the two kinds of i if ı or İ is required.
 pub type Layout {
   pub readonly tables: Tables,
   pub readonly pairs: Pairs,
@@ -111,7 +111,7 @@ fn refuse_repeats(required: [Char]) {
   }
 }
 
-// That's what comes of extending a Latin layout and forgetting the Turkish pairs.
+// Such a pair comes of extending a Latin layout and forgetting the Turkish pairs.
 fn refuse_mixed_dots(tables: Tables) {
   if not needs_turkish_pairs(tables) { return }
   for pair in tables.pairs {
