@@ -1,7 +1,9 @@
 # Notes
 
 ## Open questions
-None.
+- In a lesson's text, what if a base and its accents aren't one character in Unicode, as with ẹ́? For
+  now each accent joins the character before it if the two make one, and otherwise stays a character
+  of its own. So e, U+0323, U+0301 is read as ẹ and U+0301, whether it was saved composed or not.
 
 ## Rules that must always hold
 1. Caps lock changes a letter only into its partner in the layout's own pairs, so i never becomes I
@@ -15,10 +17,15 @@ None.
 7. A layout has all that its parent has, apart from what it changes.
 8. On a layout that requires ı or İ, caps lock never turns a dotted i (i, İ) into a dotless one
    (ı, I), or a dotless one into a dotted one.
+9. Replaying a lesson's keystrokes for a line types exactly that line, and leaves no accent waiting and
+   caps lock off.
+10. No run that a lesson's rules allow has fewer presses, and no key outside `--only` is pressed.
+11. A lesson's text is refused for its characters only if one can't be typed, and every such character
+    is named.
 
 ## Other rules
-- Shortest means the fewest keystrokes, where a key with its modifiers held is one and each press of
-  caps lock is one. A way has to leave caps lock off, so that ways can be joined into words.
+- For `ways`, shortest means the fewest keystrokes, where a key with its modifiers held is one and each
+  press of caps lock is one. A way has to leave caps lock off, so that ways can be joined into words.
 - The keyboard is the 105-key ISO one, with Shift and AltGr. Any other key name is refused, so that a
   misspelled key can't make a letter seem typeable.
 - The shipped plain and shift levels are those of X11's Turkish Q and F, except that ^ is a dead key.
@@ -50,10 +57,17 @@ None.
 - A key that carries nothing at a level does nothing, and a waiting accent goes on waiting.
 - An accent that's still waiting at the end of a replayed line isn't typed, and gets a warning.
 - A replay stops at the first line that has a word that isn't a keystroke. Earlier lines are printed.
-- `replay` prints exactly what's typed, even a control character. `ways` and `decompile` print a
-  character that can't be seen as its code.
+- `replay` prints exactly what's typed, even a control character. `ways`, `decompile` and `lesson` print
+  a character that can't be seen as its code.
 - A compiled file is held to the same rules as a source each time that it's read, even if an earlier
   version wrote it. It's also refused if it lists a required letter twice, which the compiler never
   does. A hand-made file that encodes its tables in another valid way is accepted, and recompiles to
   the usual bytes for the same tables.
 - `compile` refuses to write over one of its sources.
+- `lesson` checks `--only` first, then the table, and then the text.
+- In a lesson's text, a character that Unicode would only replace with another, such as the ohm sign
+  with omega, stays as it is, and so do Hangul jamo. A CR with no LF after it, and a byte-order mark
+  anywhere but at the start, are characters to type.
+- A text with nothing in it has no lines, so `lesson` prints nothing.
+- `--only` takes no spaces around its items. A range may be one key long, as `C01-C01` is, and the space
+  bar is a row of its own. A level with shift and AltGr needs both words.
