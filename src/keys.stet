@@ -23,6 +23,11 @@ pub fn parse_position(name: Str) -> Position? {
   Position.of(try position_names.find_where(known => known.equals_no_case_ascii(name)))
 }
 
+// A key's name begins with the letter of its row, and the space bar is a row of its own.
+pub fn share_a_row(one: Position, other: Position) -> Bool {
+  position_name(one)[0] == position_name(other)[0]
+}
+
 pub const position_help = "E00 to E12, D01 to D12, C01 to C12, B00 to B10 and space"
 
 // The modifiers that are held with a key, in the order that a layout lists them.
