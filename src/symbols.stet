@@ -37,10 +37,12 @@ pub fn is_unseen(char: Char) -> Bool {
   not unicode.is_printable(char) or unicode.is_default_ignorable(char)
 }
 
+// It combines with the character before it, as an accent does.
+pub fn is_mark(char: Char) -> Bool { unicode.category(char).label.starts_with("M") }
+
 // A character is written as itself if it can be seen by itself, and otherwise as its code.
 pub fn spell_char(char: Char) -> Text {
-  is_visible =
-    not is_unseen(char) and not unicode.category(char).label.starts_with("M") and char != ' '
+  is_visible = not is_unseen(char) and not is_mark(char) and char != ' '
   if is_visible { "{char}" } else { "U+{Int(char).hex(4).upper_ascii()}" }
 }
 
@@ -58,6 +60,10 @@ pub fn parse_char(word: Str) -> Char? {
     return Char.of(try u32.of(try digits.parse_digits(16)))
   }
 
-  // Some editors save ç as a c and a combining cedilla, which looks the same.
+  compose(word)
+}
+
+// Some editors save ç as a c and a combining cedilla, which looks the same.
+pub fn compose(word: Str) -> Char? {
   if unicode.nfc(word).char_list() is [composed] { composed } else { none }
 }
