@@ -10,18 +10,8 @@ import ./symbols { Symbol }
 pub data Keyboard { typed: List<Char> = [], waiting: List<Symbol> = [], is_caps_on: Bool = false }
 
 pub fn Keyboard.press(edit self, tables: Tables, keystroke: Keystroke) {
-  :key(position, level) = keystroke else {
-    @is_caps_on = not @is_caps_on
-    return
-  }
-
-  carried = tables.keys[position][Int(level)] else return
-  symbol = if @is_caps_on and not carried.is_dead {
-    Symbol { char: partner(tables, carried.char) }
-  } else {
-    carried
-  }
-
+  if keystroke is :caps_lock { @is_caps_on = not @is_caps_on }
+  symbol = @symbol_for(tables, keystroke) else return
   pressed = @waiting + [symbol]
   if tables.sequences.first_where(known => known.symbols == pressed) is some(complete) {
     @typed.push(complete.char)
@@ -32,6 +22,23 @@ pub fn Keyboard.press(edit self, tables: Tables, keystroke: Keystroke) {
     for earlier in @waiting { @typed.push(earlier.char) }
     @waiting = if symbol.is_dead { [symbol] } else { [] }
     if not symbol.is_dead { @typed.push(symbol.char) }
+  }
+}
+
+// Returns true if the keystroke would leave a waiting accent with no sequence that fits.
+pub fn Keyboard.would_misfit(self, tables: Tables, keystroke: Keystroke) -> Bool {
+  symbol = @symbol_for(tables, keystroke) else return false
+  not @waiting.is_empty()
+    and not tables.sequences.any(known => known.symbols.starts_with(@waiting + [symbol]))
+}
+
+fn Keyboard.symbol_for(self, tables: Tables, keystroke: Keystroke) -> Symbol? {
+  :key(position, level) = keystroke else return none
+  carried = try tables.keys[position][Int(level)]
+  if @is_caps_on and not carried.is_dead {
+    Symbol { char: partner(tables, carried.char) }
+  } else {
+    carried
   }
 }
 
