@@ -8,6 +8,9 @@ import ./decompile
 import ./inheritance
 import ./keys
 import ./layout { DotsMixed, Layout, RequiredTwice, read_name }
+import ./learned { Learned }
+import ./lesson
+import ./lesson_text
 import ./pairs
 import ./source { Declaration }
 import ./symbols
@@ -24,12 +27,16 @@ claim before io.save(_, file) {
   any inheritance.flatten(_, _) returned layout { compiled.decode(file) == layout.tables }
 }
 
-// Whatever a command replays, lists or decompiles has passed the checks of `load`.
+// Whatever a command replays, lists, teaches or decompiles has passed the checks of `load`.
 claim before replay_line(used, _, _) {
   any load(_) returned loaded { used.tables == loaded.tables }
 }
 
 claim before print_ways(used) {
+  any load(_) returned loaded { used.tables == loaded.tables }
+}
+
+claim before lesson.plan(used, _, _) {
   any load(_) returned loaded { used.tables == loaded.tables }
 }
 
@@ -46,6 +53,8 @@ type Command =
   | replay(table: cli.File, keystrokes: List<Text>)
   | ways(table: cli.File)       // print a shortest way to type each required character
   | decompile(table: cli.File)  // print a table as a layout's source
+  // print the keystrokes for each line of a text, from a file or standard input
+  | lesson(table: cli.File, file: cli.File?, Lesson)
 
 type Sources = List<cli.File> where it.size > 0
 
@@ -54,8 +63,13 @@ data Compile {
   layout: Text?,  // which layout to compile, if the sources have several
 }
 
+data Lesson {
+  only: Text?,  // the keys that may be pressed, such as C01-C11,space,shift
+}
+
 Command is cli.Cli
 Compile is cli.Cli { out as "-o --out TABLE", layout as "-l --layout NAME" }
+Lesson is cli.Cli { only as "--only KEYS" }
 
 table Trouble  | exit_code: u8 {
   refused      | 1
@@ -179,12 +193,49 @@ fn print_ways(layout: Layout) {
   }
 }
 
+fn print_lesson(table: cli.File, file: cli.File?, options: Lesson) {
+  known = read_learned(options.only)
+  layout = load(table)
+  lines = read_lesson(file)
+  for keystrokes in lesson.plan(layout, known, lines) {
+    Console.print(keys.spell_keystrokes(keystrokes))
+  }
+}
+
+fn read_learned(only: Str?) -> Learned {
+  learned.parse(only else return learned.whole_keyboard) catch e {
+    message =
+      "--only: `{e.item}` isn't a key, a range within a row such as C01-C11, shift, altgr or caps"
+    fail Failure { trouble: :cannot_start, message }
+  }
+}
+
+fn read_lesson(file: cli.File?) -> List<List<Char>> {
+  contents = io.reader_or_stdin(file?.path()).read_all() catch e {
+    fail Failure { trouble: :cannot_start, message: e.unquoted() }
+  }
+
+  lesson_text.read_lines(contents.utf8() else {
+    name = file?.text() else "standard input"
+    fail Failure { trouble: :cannot_start, message: "{name}: the text isn't UTF-8" }
+  })
+}
+
 fn warn(message: Str) { Log.line("keylay: warning: {system.unquoted_line(message)}") }
 
 fn main() -> u8 {
   command = cli.read<Command>("keylay") catch e { return cli.report(e) }
   run(command) catch e {
-    return io.report(e.trouble.exit_code, "keylay: {system.unquoted_line(e.message)}")
+    match e {
+      Failure(failure) => return io.report(
+        failure.trouble.exit_code,
+        "keylay: {system.unquoted_line(failure.message)}",
+      )
+      lesson.Refused(refused) => {
+        for obstacle in refused.obstacles { io.print_error(obstacle.message()) }
+        return Trouble.refused.exit_code
+      }
+    }
   }
 
   0
@@ -198,5 +249,6 @@ fn run(command: Command) {
     :decompile(file) => for line in decompile.to_source(load(file).tables).lines() {
       Console.print(line)
     }
+    :lesson(table, file, options) => print_lesson(table, file, options)
   }
 }

@@ -219,7 +219,7 @@ test "a way is printed beside its character" with scenarios {
 }
 
 test "a file that the compiler wouldn't have written is refused" with scenarios {
-  command = each("replay", "ways", "decompile")
+  command = each("replay", "ways", "decompile", "lesson")
   clashing = [sequence("dead:^ a", 'â'), sequence("dead:^ a a", 'x')]
   files = [
     (copy "layout a".bytes, "in: this isn't a compiled layout"),
@@ -299,7 +299,7 @@ test "a pair that confuses the two kinds of i is refused, whichever was inherite
 }
 
 test "a compiled file that confuses the two kinds of i is refused" with scenarios {
-  command = each("replay", "ways", "decompile")
+  command = each("replay", "ways", "decompile", "lesson")
   with_tool(() => {
     write_file("in", compiled.encode(tables_of(["i İ", "ı I"], "iI", required: "ı")))
     expect run_command("{command} in")
@@ -419,5 +419,141 @@ test "comments, tabs, codes, a byte-order mark and combining accents are read" w
     write_file("a", lines.join("\n"))
     expect run_command("compile a -o out") == CommandResult {}
     expect run_command("ways out") == CommandResult { stdout: "U+00A0\taltgr+space\nş\tC10\n" }
+  })
+}
+
+const school = """
+  layout school
+  require a A i İ ı I
+  key E01 1 ! >
+  key E02 2 '
+  key E03 3 dead:^
+  key D04 r R
+  key D08 ı I
+  key C01 a A
+  key C03 d D
+  key C08 k K
+  key C09 l L
+  key C10 ş Ş
+  key C11 i İ
+  key B00 < >
+  key B10 . :
+  key space U+0020 U+0020
+  pair a A
+  pair d D
+  pair k K
+  pair l L
+  pair r R
+  pair ş Ş
+  pair i İ
+  pair ı I
+  sequence dead:^ U+0020 -> ^
+  sequence dead:^ a -> â
+  sequence dead:^ A -> Â
+  """
+
+fn with_school(scene: fn()) {
+  with_tool(() => {
+    write_file("a.layout", school)
+    expect run_command("compile a.layout -o a.klay") == CommandResult {}
+    scene()
+  })
+}
+
+fn printing(lines: [Str]) -> CommandResult { CommandResult { stdout: "{lines.join("\n")}\n" } }
+
+fn refusing(lines: [Str]) -> CommandResult {
+  CommandResult { exit_code: 1, stderr: "{lines.join("\n")}\n" }
+}
+
+test "a lesson has a line of keystrokes for each line of its text" with scenarios {
+  with_school(() => {
+    expect run_command("lesson a.klay", input: "Ali\nAK\nILIK İKİ\n\nKAR da DAL!\nÂLÂ\n")
+      == printing([
+        "shift+C01 C09 C11",
+        "shift+C01 shift+C08",
+        "caps D08 C09 D08 C08 space C11 C08 C11 caps",
+        "",
+        "caps C08 C01 D04 caps space C03 C01 space caps C03 C01 C09 caps shift+E01",
+        "shift+E03 caps C01 C09 shift+E03 C01 caps",
+      ])
+    expect run_command("lesson a.klay", input: "") == CommandResult {}
+  })
+}
+
+test "a lesson may have a byte-order mark, CR LF and combining accents" with scenarios {
+  text = "\u{feff}kas\u{327} ka\u{302}r\r\n^k > 3"
+  with_school(() => {
+    write_file("text.txt", text)
+    expected = printing([
+      "C08 C01 C10 space C08 shift+E03 C01 D04",
+      "shift+E03 space C08 space shift+B00 space E03",
+    ])
+    expect run_command("lesson a.klay text.txt", input: "a") == expected
+    expect run_command("lesson a.klay", input: text) == expected
+  })
+}
+
+test "a lesson uses only the keys that are listed" with scenarios {
+  with_school(() => {
+    expect run_command("lesson a.klay --only c01-C11,space,CAPS", input: "Kaş al\nİKİ\n")
+      == printing(["caps C08 caps C01 C10 space C01 C09", "caps C11 C08 C11 caps"])
+  })
+}
+
+test "each character that can't be typed is named once, and no line is printed" with scenarios {
+  with_school(() => {
+    expect run_command("lesson a.klay", input: "kar\nKas\u{327}’a\tAli’dir\n") == refusing([
+      "line 2, column 4: can't type ’ (U+2019), 2 in all",
+      "line 2, column 6: can't type U+0009, 1 in all",
+    ])
+    expect run_command("lesson a.klay", input: "\u{feff}\u{212a}\r\n\nd\u{302}😀\u{212a}\r")
+      == refusing([
+        "line 1, column 1: can't type \u{212a} (U+212A), 2 in all",
+        "line 3, column 2: can't type U+0302, 1 in all",
+        "line 3, column 3: can't type 😀 (U+1F600), 1 in all",
+        "line 3, column 5: can't type U+000D, 1 in all",
+      ])
+  })
+}
+
+test "a character that needs a key that isn't listed can't yet be typed" with scenarios {
+  with_school(() => {
+    expect run_command("lesson a.klay --only C01-C11,D04,E03,caps", input: "al\nkâr\n")
+      == refusing(["line 2, column 2: can't yet type â (U+00E2), 1 in all"])
+    expect run_command("lesson a.klay --only C01", input: "a xA\nxx ") == refusing([
+      "line 1, column 2: can't yet type U+0020, 2 in all",
+      "line 1, column 3: can't type x (U+0078), 3 in all",
+      "line 1, column 4: can't yet type A (U+0041), 1 in all",
+    ])
+  })
+}
+
+test "a wrong list of keys, or a text that can't be read, stops a lesson" with scenarios {
+  with_school(() => {
+    expected = "isn't a key, a range within a row such as C01-C11, shift, altgr or caps"
+    expect run_command("lesson a.klay --only C01-D04", input: "al\n")
+      == failure(2, "--only: `C01-D04` {expected}")
+    expect run_command("lesson a.klay --only=", input: "al\n")
+      == failure(2, "--only: `` {expected}")
+    expect run_command("lesson a.klay missing") == failure(2, "missing: no such file or folder")
+
+    write_file("old.txt", concat(["al\nka", [0xfe]]))
+    expect run_command("lesson a.klay old.txt") == failure(2, "old.txt: the text isn't UTF-8")
+  })
+}
+
+test "a lesson types all 158 characters of Q, and its keystrokes replay as its text"
+    with scenarios {
+  with_tool(() => {
+    compile_turkish("q")
+    words = run_command("decompile q.klay").stdout.words().filter_map(symbols.parse_char)
+    all = Set.of(words).keys().map(char => "{char}")
+    expect all.size == 158
+
+    text = "{all.join("")}\n{all.sorted().join("")}\n^x\n"
+    outcome = run_command("lesson q.klay", input: text)
+    expect outcome.stdout.ends_with("\nshift+E03 space B02\n")
+    expect run_command("replay q.klay", input: outcome.stdout) == CommandResult { stdout: text }
   })
 }

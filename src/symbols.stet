@@ -42,9 +42,16 @@ pub fn is_mark(char: Char) -> Bool { unicode.category(char).label.starts_with("M
 
 // A character is written as itself if it can be seen by itself, and otherwise as its code.
 pub fn spell_char(char: Char) -> Text {
-  is_visible = not is_unseen(char) and not is_mark(char) and char != ' '
-  if is_visible { "{char}" } else { "U+{Int(char).hex(4).upper_ascii()}" }
+  if is_visible(char) { "{char}" } else { spell_code(char) }
 }
+
+// The code tells apart characters that look alike, such as ' and ’.
+pub fn spell_with_code(char: Char) -> Text {
+  if is_visible(char) { "{char} ({spell_code(char)})" } else { spell_code(char) }
+}
+
+fn is_visible(char: Char) -> Bool { not is_unseen(char) and not is_mark(char) and char != ' ' }
+fn spell_code(char: Char) -> Text { "U+{Int(char).hex(4).upper_ascii()}" }
 
 pub fn parse_symbol(word: Str) -> Symbol? {
   if word.strip_prefix(dead_prefix) is some(accent) {

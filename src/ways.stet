@@ -85,7 +85,7 @@ pub proof fn ways_join(layout: Layout, line: [Keystroke], way: [Keystroke], char
 }
 
 // Returns a shortest way for every character that the layout can type.
-fn shortest_ways(layout: Layout) -> Map<Char, List<Keystroke>> {
+pub fn shortest_ways(layout: Layout) -> Map<Char, List<Keystroke>> {
   claim never panics
   claim every char, way in result { is_best_way(layout, way, char) }
   claim every char: Char {
