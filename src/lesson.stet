@@ -4,6 +4,7 @@ import ./layout { Layout }
 import ./learned { Learned }
 import ./planner { Planner }
 import ./symbols
+import ./typing { Typing }
 import ./ways
 
 // A character that can't be typed with the keys that have been learned, and where it's first used.
@@ -48,4 +49,26 @@ fn find_obstacles(planner: Planner, lines: [List<Char>]) -> List<Obstacle> {
 pub fn Obstacle.message(self) -> Text {
   verb = if @needs_other_keys { "can't yet type" } else { "can't type" }
   "line {@line}, column {@column}: {verb} {symbols.spell_with_code(@char)}, {@count} in all"
+}
+
+// Cuts a line's keystrokes into a step for each character that they type. A press of caps lock
+// outside a sequence goes with the next character if it turns caps lock on, and else with the last.
+pub fn split_into_steps(layout: Layout, keystrokes: [Keystroke]) -> List<[Keystroke]> {
+  var ends = List<Size>(), typing = Typing {}, candidates = layout.accents.all_candidates()
+  for at, keystroke in keystrokes {
+    typing.press(layout, keystroke, edit candidates)
+    if typing.typed.size > ends.size {
+      ends.push(at + 1)
+    } else if keystroke is :caps_lock and not typing.is_caps_on and typing.waiting.is_empty() {
+      ends[ends.size - 1] = at + 1
+    }
+  }
+
+  var steps = List<[Keystroke]>(), start = 0
+  for end in ends {
+    steps.push(keystrokes[start..end])
+    start = end
+  }
+
+  steps
 }

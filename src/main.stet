@@ -6,7 +6,7 @@ import ./accents
 import ./compiled
 import ./decompile
 import ./inheritance
-import ./keys
+import ./keys { Keystroke }
 import ./layout { DotsMixed, Layout, RequiredTwice, read_name }
 import ./learned { Learned }
 import ./lesson
@@ -65,6 +65,7 @@ data Compile {
 
 data Lesson {
   only: Text?,  // the keys that may be pressed, such as C01-C11,space,shift
+  steps: Bool,  // print a worksheet, with a row for each character
 }
 
 Command is cli.Cli
@@ -188,17 +189,27 @@ fn replay_line(layout: Layout, line: Str, place: Str) {
 }
 
 fn print_ways(layout: Layout) {
-  for way in find_ways(layout) {
-    Console.print("{symbols.spell_char(way.char)}\t{keys.spell_keystrokes(way.keystrokes)}")
-  }
+  for way in find_ways(layout) { print_row(way.char, way.keystrokes) }
+}
+
+fn print_row(char: Char, keystrokes: [Keystroke]) {
+  Console.print("{symbols.spell_char(char)}\t{keys.spell_keystrokes(keystrokes)}")
 }
 
 fn print_lesson(table: cli.File, file: cli.File?, options: Lesson) {
   known = read_learned(options.only)
   layout = load(table)
   lines = read_lesson(file)
-  for keystrokes in lesson.plan(layout, known, lines) {
-    Console.print(keys.spell_keystrokes(keystrokes))
+  for row, keystrokes in lesson.plan(layout, known, lines) {
+    if options.steps {
+      for at, step in lesson.split_into_steps(layout, keystrokes) {
+        print_row(lines[row][at], step)
+      }
+
+      Console.print("")
+    } else {
+      Console.print(keys.spell_keystrokes(keystrokes))
+    }
   }
 }
 

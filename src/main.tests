@@ -557,3 +557,16 @@ test "a lesson types all 158 characters of Q, and its keystrokes replay as its t
     expect run_command("replay q.klay", input: outcome.stdout) == CommandResult { stdout: text }
   })
 }
+
+test "a worksheet has a row for each character, and an empty one after each line" with scenarios {
+  with_school(() => {
+    expect run_command("lesson a.klay --steps", input: "ÂLİ a\n\nı\n") == CommandResult {
+      stdout: "Â\tshift+E03 caps C01\nL\tC09\nİ\tC11 caps\nU+0020\tspace\na\tC01\n\n\nı\tD08\n\n",
+    }
+
+    expect run_command("lesson a.klay --steps --only C01,caps", input: "aAaA")
+      == printing(["a\tC01", "A\tcaps C01 caps", "a\tC01", "A\tcaps C01 caps", ""])
+    expect run_command("lesson a.klay --steps", input: "a\nx")
+      == refusing(["line 2, column 1: can't type x (U+0078), 1 in all"])
+  })
+}

@@ -56,7 +56,7 @@ pub fn replay(layout: Layout, keystrokes: [Keystroke]) -> Typing {
 }
 
 // `candidates` is kept as the sequences that begin with what's waiting.
-fn Typing.press(edit self, layout: Layout, keystroke: Keystroke, edit candidates: Candidates) {
+pub fn Typing.press(edit self, layout: Layout, keystroke: Keystroke, edit candidates: Candidates) {
   proved require layout.accents.begin_with(candidates, @waiting)
   claim layout.accents.begin_with(candidates, @waiting)
 
