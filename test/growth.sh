@@ -48,3 +48,30 @@ cmp caps.klay again.klay
 # A long line of accents that fit, and that don't.
 repeat 500000 'D01 D01 D02 ' | "$PROGRAM" replay wide.klay > typed
 echo "$(repeat 500000 '^â')" | cmp - typed
+
+# A lesson on one line, in which shift and caps lock tie to the very end.
+"$PROGRAM" compile "$(dirname "$0")"/../layouts/*.layout --layout turkish-q -o q.klay
+echo "$(repeat 250000 'AB cd KÂR, ')" > book
+"$PROGRAM" lesson q.klay book | "$PROGRAM" replay q.klay | cmp - book
+test "$("$PROGRAM" lesson q.klay book --steps | wc -l)" -eq 2750001
+
+# A lesson with very long sequences, and one in which very many sequences give the same letter.
+test "$(echo xyz | "$PROGRAM" lesson alike.klay | "$PROGRAM" replay alike.klay)" = xyz
+test "$(echo xİx | "$PROGRAM" lesson caps.klay | "$PROGRAM" replay caps.klay)" = xİx
+awk 'BEGIN {
+  print "layout many\nkey D01 dead:^\nkey D02 0 1"
+  for (n = 0; n < 32768; n++) {
+    printf "sequence dead:^"
+    for (place = 1; place < 32768; place *= 2) printf " %d", int(n / place) % 2
+    print " -> x"
+  }
+}' > many.layout
+"$PROGRAM" compile many.layout -o many.klay
+test "$(repeat 100000 'x\n' | "$PROGRAM" lesson many.klay | uniq)" = "D01$(repeat 15 ' D02')"
+
+# A letter under a very tall pile of accents.
+code=0
+echo "a$(repeat 500000 "$(printf '\314\202\314\261')")" | "$PROGRAM" lesson q.klay 2> err || code=$?
+test "$code" = 1
+test "$(cat err)" = "line 1, column 2: can't type U+0331, 500000 in all
+line 1, column 3: can't type U+0302, 499999 in all"

@@ -24,6 +24,13 @@ awk -v count="$count" 'BEGIN {
 test "$(LC_ALL=C sort -u typed | wc -l)" -eq "$count"
 test "$(wc -c < typed)" -eq $((count * 5))
 
+# As a lesson, each has the same keystrokes. With no keys but the accent, each is named.
+"$PROGRAM" lesson large.klay typed | cmp - keystrokes
+code=0
+"$PROGRAM" lesson large.klay typed --only space 2> err || code=$?
+test "$code" = 1
+test "$(grep -c "can't yet type" err)" -eq "$count"
+
 "$PROGRAM" decompile large.klay > flat.layout
 "$PROGRAM" compile flat.layout -o again.klay
 cmp large.klay again.klay
