@@ -2,9 +2,11 @@
 import ./keys { Keystroke }
 import ./layout { Layout }
 import ./learned { Learned }
+import ./lesson_rules { can_teach, is_easiest, uses_only }
 import ./planner { Planner }
 import ./symbols
 import ./typing { Typing }
+import ./typing_rules { Page, leaves_caps_on, page_of, symbols_given }
 import ./ways
 
 // A character that can't be typed with the keys that have been learned, and where it's first used.
@@ -15,35 +17,108 @@ pub data Refused { obstacles: List<Obstacle> }
 
 // Returns the keystrokes for each line.
 pub fn plan(layout: Layout, learned: Learned, lines: [List<Char>]) -> List<List<Keystroke>> {
-  planner = Planner(layout, learned)
-  var obstacles = find_obstacles(planner, lines)
-  if not obstacles.is_empty() {
-    typeable = ways.shortest_ways(layout)
-    for edit obstacle in obstacles { obstacle.needs_other_keys = typeable.has(obstacle.char) }
-    fail Refused { obstacles }
+  claim if succeeds {
+    result.size == lines.size
+      and every row, run in result { is_easiest(layout, learned, run, lines[row]) }
   }
 
-  lines.map(line => planner.keystrokes_for(line) else panic("each character can be typed"))
+  // A pupil who follows the keystrokes gets the line, needs no new key, and is ready for the next.
+  claim if succeeds {
+    every row, run in result {
+      page_of(symbols_given(layout, run), layout.tables.sequences) == Page { typed: lines[row] }
+        and not leaves_caps_on(run)
+        and uses_only(learned, run)
+    }
+  }
+
+  // A text is refused only for characters that can't be typed, and just those are named.
+  claim succeeds == every line in lines {
+    every char in line { can_teach(layout, learned, char) }
+  }
+
+  claim if fails refused {
+    every char: Char {
+      refused.obstacles.any(obstacle => obstacle.char == char)
+        == (lines.any(line => line.has(char)) and not can_teach(layout, learned, char))
+    }
+  }
+
+  claim if fails refused {
+    every obstacle in refused.obstacles {
+      obstacle.needs_other_keys == ways.can_type(layout, obstacle.char)
+    }
+  }
+
+  planner = Planner(layout, learned)
+  if not lines.all(line => line.all(char => planner.can_type(char))) {
+    fail Refused { obstacles: find_obstacles(layout, planner, lines) }
+  }
+
+  var runs = List<List<Keystroke>>()
+  for at, line in lines {
+    invariant runs.size == at
+    invariant every row, run in runs { is_easiest(layout, learned, run, lines[row]) }
+
+    runs.push(planner.keystrokes_for(line) else panic("each character can be typed"))
+  }
+
+  prove every row, run in runs {
+    page_of(symbols_given(layout, run), layout.tables.sequences) == Page { typed: lines[row] }
+  } by {
+    lesson_rules.runs_type_their_line(layout, learned, run, lines[row])
+  }
+
+  runs
 }
 
-fn find_obstacles(planner: Planner, lines: [List<Char>]) -> List<Obstacle> {
+fn find_obstacles(layout: Layout, planner: Planner, lines: [List<Char>]) -> List<Obstacle> {
+  claim every obstacle in result { is_obstacle(obstacle, layout, planner, lines) }
+  claim every line in lines {
+    every char in line {
+      planner.can_teach(char) or result.any(obstacle => obstacle.char == char)
+    }
+  }
+
+  typeable = ways.shortest_ways(layout)
   var found = Map<Char, Obstacle>()
   for row, line in lines {
+    invariant every char, known in found {
+      known.char == char and is_obstacle(known, layout, planner, lines)
+    }
+
+    invariant every done in lines[..row] { are_covered(done, planner, found) }
+
     for at, char in line {
-      if planner.can_type(char) { continue }
-      first_use = Obstacle {
-        char,
-        line: row + 1,
-        column: at + 1,
-        count: 0,
-        needs_other_keys: false,
+      invariant every seen, known in found {
+        known.char == seen and is_obstacle(known, layout, planner, lines)
       }
 
+      invariant every done in lines[..row] { are_covered(done, planner, found) }
+      invariant are_covered(line[..at], planner, found)
+
+      if planner.can_type(char) { continue }
+      needs_other_keys = typeable.has(char)
+      first_use = Obstacle { char, line: row + 1, column: at + 1, count: 0, needs_other_keys }
       found.get_or_insert(char, first_use).count += 1
     }
   }
 
   found.values()
+}
+
+spec fn is_obstacle(
+  obstacle: Obstacle,
+  layout: Layout,
+  planner: Planner,
+  lines: [List<Char>],
+) -> Bool {
+  lines.any(line => line.has(obstacle.char))
+    and not planner.can_teach(obstacle.char)
+    and obstacle.needs_other_keys == ways.can_type(layout, obstacle.char)
+}
+
+spec fn are_covered(chars: [Char], planner: Planner, found: Map<Char, Obstacle>) -> Bool {
+  every char in chars { planner.can_teach(char) or found.has(char) }
 }
 
 pub fn Obstacle.message(self) -> Text {

@@ -158,7 +158,7 @@ spec fn is_no_worse(
 }
 
 // One character is typed by its own ordinary symbol or by a whole sequence, and by nothing else.
-proof fn what_types_one_character(symbols: [Symbol], char: Char, sequences: [Sequence]) {
+pub proof fn what_types_one_character(symbols: [Symbol], char: Char, sequences: [Sequence]) {
   require accents.is_unambiguous(sequences)
   claim (page_of(symbols, sequences) == Page { typed: [char] })
     == (symbols == [Symbol { char }]
@@ -195,7 +195,7 @@ proof fn symbols_join(layout: Layout, line: [Keystroke], more: [Keystroke]) {
   if not more.is_empty() { symbols_join(layout, line, more[..more.size - 1]) }
 }
 
-proof fn pages_join(symbols: [Symbol], more: [Symbol], sequences: [Sequence]) {
+pub proof fn pages_join(symbols: [Symbol], more: [Symbol], sequences: [Sequence]) {
   spec first = page_of(symbols, sequences)
   spec second = page_of(more, sequences)
 
