@@ -56,6 +56,7 @@ pub fn plan(layout: Layout, learned: Learned, lines: [List<Char>]) -> List<List<
 
   var runs = List<List<Keystroke>>()
   for at, line in lines {
+    // Each line so far has its easiest run.
     invariant runs.size == at
     invariant every row, run in runs { is_easiest(layout, learned, run, lines[row]) }
 
@@ -86,6 +87,7 @@ fn find_obstacles(layout: Layout, planner: Planner, lines: [List<Char>]) -> List
       known.char == char and is_obstacle(known, layout, planner, lines)
     }
 
+    // Each character so far can be typed, or has been found.
     invariant every done in lines[..row] { are_covered(done, planner, found) }
 
     for at, char in line {

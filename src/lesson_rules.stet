@@ -98,7 +98,6 @@ proof fn spellings_type_their_line(symbols: [Symbol], line: [Char], sequences: [
 
   if line.last() is some(char) {
     earlier = line[..line.size - 1]
-    prove line == earlier + [char]
     prove every cut in 0..=symbols.size {
       if spell_each(symbols[..cut], earlier, sequences)
           and is_spelling(symbols[cut..], char, sequences) {
@@ -108,7 +107,6 @@ proof fn spellings_type_their_line(symbols: [Symbol], line: [Char], sequences: [
       spellings_type_their_line(symbols[..cut], earlier, sequences)
       ways.what_types_one_character(symbols[cut..], char, sequences)
       ways.pages_join(symbols[..cut], symbols[cut..], sequences)
-      prove symbols == symbols[..cut] + symbols[cut..]
     }
   }
 }

@@ -56,14 +56,12 @@ pub fn Planner.new(layout: Layout, learned: Learned) -> Planner {
 
   var routes = Routes { easiest: Map(), layout: proof_only(layout), learned: proof_only(learned) }
   for position in 0..keys.position_count {
-    invariant identical(routes.layout, layout) and identical(routes.learned, learned)
     invariant routes.has_tried_keys(position)
 
     routes.try_key(layout, learned, position)
   }
 
   for at, sequence in layout.tables.sequences {
-    invariant identical(routes.layout, layout) and identical(routes.learned, learned)
     invariant routes.has_tried_keys(keys.position_count)
     invariant every tried in layout.tables.sequences[..at] {
       every caps: Caps {
@@ -102,8 +100,6 @@ pub fn Planner.keystrokes_for(self, line: [Char]) -> List<Keystroke>? {
   }
 
   goals = line.map(char => Goal.character(char))
-  prove goals == character_goals(line)
-  prove every goal in goals { @routes.is_settled(goal) }
   route = try @routes.chain(goals, off_at_both_ends)
   proof what_is_allowed(@layout(), @learned(), route.keystrokes, line)
   prove every other: List<Keystroke> {
@@ -349,6 +345,7 @@ fn Routes.look_ahead(self, goals: [Goal], ends_with_caps_on: Bool) -> List<Choic
 
   var plan = List.filled(goals.size + 1, end)
   for at in reverse 0..goals.size {
+    // The plan is finished from here to its end.
     invariant @is_plan(plan, goals, ends_with_caps_on, at)
     invariant if is_simple { plan[at].caps_off is not none }
 

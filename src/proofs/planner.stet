@@ -38,10 +38,7 @@ proof fn from_caps_off(layout: Layout, run: [Keystroke]) {
   claim trace.given == symbols_given(layout, run) and trace.is_caps_on == leaves_caps_on(run)
   claim trace.presses == presses(run) and trace.under_caps == struck_under_caps(run)
 
-  if run.last() is some(last) {
-    from_caps_off(layout, run[..run.size - 1])
-    prove run == run[..run.size - 1] + [last]
-  }
+  if run.last() is some(last) { from_caps_off(layout, run[..run.size - 1]) }
 }
 
 proof fn traces_join(layout: Layout, before: Bool, run: [Keystroke], more: [Keystroke]) {
@@ -51,10 +48,7 @@ proof fn traces_join(layout: Layout, before: Bool, run: [Keystroke], more: [Keys
   claim whole.given == first.given + second.given and whole.is_caps_on == second.is_caps_on
   claim whole.cost() == added(first.cost(), second.cost())
 
-  if not more.is_empty() {
-    traces_join(layout, before, run, more[..more.size - 1])
-    prove (run + more)[..(run + more).size - 1] == run + more[..more.size - 1]
-  }
+  if not more.is_empty() { traces_join(layout, before, run, more[..more.size - 1]) }
 }
 
 // The fewest of a run's keystrokes that give `count` of its symbols.
@@ -78,7 +72,6 @@ proof fn runs_split(layout: Layout, before: Bool, run: [Keystroke], count: Int) 
     earlier = run[..run.size - 1]
     if count <= trace_of(layout, before, earlier).given.size {
       runs_split(layout, before, earlier, count)
-      prove earlier[..needed] == run[..needed]
     }
   }
 }
@@ -111,7 +104,6 @@ proof fn one_goal_more(
   claim meet_each(symbols + more, goals + [goal], sequences)
 
   prove (symbols + more)[..symbols.size] == symbols and (symbols + more)[symbols.size..] == more
-  prove (goals + [goal])[..goals.size] == goals
 }
 
 spec fn symbol_goals(symbols: [Symbol]) -> [Goal] { symbols.map(symbol => Goal.symbol(symbol)) }
@@ -123,8 +115,6 @@ proof fn what_meets_symbols(given: [Symbol], wanted: [Symbol], sequences: [Seque
 
   if wanted.last() is some(last) {
     earlier = wanted[..wanted.size - 1]
-    prove symbol_goals(wanted)[..wanted.size - 1] == symbol_goals(earlier)
-    prove wanted == earlier + [last]
     prove every cut in 0..=given.size {
       meet_each(given[..cut], symbol_goals(earlier), sequences) == (given[..cut] == earlier)
     } by {
@@ -143,7 +133,6 @@ proof fn what_meets_characters(given: [Symbol], line: [Char], sequences: [Sequen
 
   if not line.is_empty() {
     earlier = line[..line.size - 1]
-    prove character_goals(line)[..line.size - 1] == character_goals(earlier)
     prove every cut in 0..=given.size {
       meet_each(given[..cut], character_goals(earlier), sequences)
         == spell_each(given[..cut], earlier, sequences)
@@ -299,9 +288,6 @@ proof fn keys_are_enough(routes: Routes, symbol: Symbol, caps: Caps) {
     }
   } by {
     a_symbol_needs_a_key(routes.layout, routes.learned, caps.before, run)
-    if last_strike(routes.layout, caps.before, run) is some(strike) {
-      prove routes.has_tried_strike(strike, caps)
-    }
   }
 }
 
@@ -364,7 +350,6 @@ proof fn no_run_beats_the_plan(
   }
 
   if count > 0 {
-    prove goals[..count][..count - 1] == goals[..count - 1]
     prove every cut in 0..=trace.given.size {
       if meet_each(trace.given[..cut], goals[..count - 1], sequences)
           and meets(trace.given[cut..], goals[count - 1], sequences)
@@ -378,11 +363,9 @@ proof fn no_run_beats_the_plan(
       traces_join(routes.layout, caps.before, run[..needed], run[needed..])
       first = trace_of(routes.layout, caps.before, run[..needed])
       second = trace_of(routes.layout, first.is_caps_on, run[needed..])
-      prove first.given == trace.given[..cut] and second.given == trace.given[cut..]
       no_run_beats_the_plan(routes, plan, goals, caps, run[..needed], count - 1)
       step = Caps { before: first.is_caps_on, after: trace.is_caps_on }
       prove reaches(routes.layout, routes.learned, run[needed..], step, goals[count - 1])
-      prove routes.is_settled(goals[count - 1])
       prove routes.is_within(goals[count - 1], step, second.cost())
       prove routes.is_right_choice(
         plan[count - 1].starting(step.before),
@@ -449,15 +432,8 @@ proof fn what_can_be_taught(routes: Routes, char: Char) {
     from_caps_off(routes.layout, run)
     one_spelling(symbols_given(routes.layout, run), char, routes.layout.tables.sequences)
   }
-
-  if routes.easiest.get((:character(char), off_at_both_ends)) is some(route) {
-    prove works(routes.layout, routes.learned, route, off_at_both_ends, :character(char))
-    prove is_allowed(routes.layout, routes.learned, route.keystrokes, [char])
-  }
 }
 
 proof fn one_spelling(symbols: [Symbol], char: Char, sequences: [Sequence]) {
   claim spell_each(symbols, [char], sequences) == is_spelling(symbols, char, sequences)
-
-  prove spell_each(symbols[..0], [char][..0], sequences) and symbols[0..] == symbols
 }
