@@ -71,3 +71,4 @@
 - A text with nothing in it has no lines, so `lesson` prints nothing.
 - `--only` takes no spaces around its items. A range may be one key long, as `C01-C01` is, and the space
   bar is a row of its own. A level with shift and AltGr needs both words.
+- If `--only` is given twice, the last list counts.

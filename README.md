@@ -9,13 +9,14 @@ type the alphabet that it requires. layouts/ has the Turkish Q and F arrangement
     tmp/keylay replay tmp/q.klay C08 shift+E03 C01 D04   # kâr
     tmp/keylay ways tmp/q.klay         # each required character, a tab, and a shortest way to type it
     tmp/keylay decompile tmp/q.klay    # the source of one layout that inherits nothing
+    echo ILIK kâr | tmp/keylay lesson tmp/q.klay         # the keystrokes for each line of a text
 
 `--layout` can be left out if one layout descends from all the others. With no keystrokes, `replay`
 reads lines of them from standard input, and starts each with caps lock off and no accent waiting.
 
-It exits with 1 if a layout, a table or a keystroke is refused, 2 for a wrong command line or a file
-that can't be read, 3 if the table can't be written, and 101 if standard output can't. If that's a
-pipe that has been closed, as by `head`, it ends quietly with 141.
+It exits with 1 if a layout, a table, a keystroke or a lesson's character is refused, 2 for a wrong
+command line or a file that can't be read, 3 if the table can't be written, and 101 if standard output
+can't. If that's a pipe that has been closed, as by `head`, it ends quietly with 141.
 
 ## Keys
 A key is named by its place on a 105-key keyboard, as in ISO 9995, since what it types varies.
@@ -29,6 +30,33 @@ A key is named by its place on a 105-key keyboard, as in ISO 9995, since what it
 | space bar | `space` | |
 
 A keystroke is `D01`, `shift+D01`, `altgr+D01`, `shift+altgr+D01`, or `caps` for caps lock.
+
+## Lessons
+`lesson TABLE [FILE] [--only KEYS] [--steps]` prints a line of keystrokes for each line of the file, or
+of standard input. The text has to be UTF-8, or it exits with 2. Its lines end with LF or CR LF, a
+byte-order mark at its start is skipped, and a base with combining accents is the one composed letter.
+
+Each line starts and ends with caps lock off. Each character, required or not, is typed by one ordinary
+key or one whole sequence, so on Q, `^x` needs the space bar after the accent. These choose in turn:
+
+1. The fewest presses. A key is one, caps lock is one, and each modifier is one more on every keystroke
+   that has it. So ABC uses caps lock.
+2. The fewest keys struck while caps lock is on. So AB uses shift.
+3. At the first keystroke that differs: plain, shift, altgr, shift+altgr and then `caps`. At the same
+   level, the key that's earlier in the table above wins.
+
+`--only C01-C11,space,shift` lists the keys that have been learned, and no others are pressed. It takes
+keys, ranges within a row, and the words `shift`, `altgr` and `caps`.
+
+`--steps` prints a worksheet, with a row for each character as in `ways`, and an empty row after each
+line. A `caps` outside a sequence goes with the next character if it turns caps lock on, and else with
+the previous one.
+
+If any character can't be typed, no keystrokes are printed. Standard error has a line for each, with
+its first use and its count. "Yet" means that the layout can type it, but not with the listed keys.
+
+    line 2, column 4: can't type ’ (U+2019), 2 in all
+    line 5, column 1: can't yet type â (U+00E2), 1 in all
 
 ## Writing a layout
 A source is UTF-8 text with one or more layouts. Spaces separate its words.
@@ -58,9 +86,10 @@ A compiled file is `KLAY`, the byte 1, the `Tables` of src/layout.stet in Stet's
 little-endian CRC-32 of all that.
 
 ## How sure it is
-The proofs begin once the source text has been read into lines, and keystrokes into keys. They end at
-the bytes that are saved, and at the text and the ways that are then handed over for printing. The
-rules that they refer to are in src/inheritance_rules.stet and src/typing_rules.stet.
+The proofs begin once the source text has been read into lines, keystrokes and `--only` into keys, and
+a lesson into characters. They end at the bytes that are saved, and at the text and the keystrokes that
+are then handed over for printing. The rules that they refer to are in src/inheritance_rules.stet,
+src/typing_rules.stet and src/lesson_rules.stet.
 
 **Proved of inheritance:**
 - A layout has just the key levels, pairs, sequences and required letters that its ancestors' lines,
@@ -92,11 +121,19 @@ rules that they refer to are in src/inheritance_rules.stet and src/typing_rules.
 - Each way types just its character, and ways can be joined into words. No other way has fewer
   keystrokes, or as many with fewer modifiers.
 
+**Proved of lessons,** against all runs of keystrokes, of any length:
+- A line's keystrokes type exactly that line, each character by one ordinary key or one whole sequence.
+  They leave no accent waiting and caps lock off, and press nothing that isn't listed.
+- No other such run has fewer presses, or as many with fewer keys struck while caps lock is on.
+- A text is refused for its characters if, and only if, one can't be typed with the listed keys. All
+  such characters are named, and no others. One is marked "yet" just if the layout can type it.
+
 **Proved of files:**
 - The only file that's saved holds the layout that was flattened, and only once a way has been found
   for each of its required characters. It reads back as those tables.
 - A compiled file is loaded only if its checksum is right, and its tables pass the checks above on
-  pairs, sequences and the alphabet. `replay`, `ways` and `decompile` use only tables loaded that way.
+  pairs, sequences and the alphabet. `replay`, `ways`, `lesson` and `decompile` use only tables loaded
+  that way.
 - Parsing a source, flattening it, finding ways and decoding a file never panic.
 
 **Checked on every run:** each way is also replayed before it's used. That check is proved to pass.
@@ -108,3 +145,8 @@ written over, that a message names the right layout and line, that very long inp
 the warning about a missing pair of i, the shipped layouts, and how the commands pass on their
 arguments and what they print. Typing, ways and inheritance are also tested on random layouts,
 against plain versions in src/model.tests and src/families.tests.
+
+**Only tested, of lessons:** how the text and `--only` are read, the third rule for choosing a run, the
+places, counts and order of the characters that are refused, how `--steps` divides a line, and that a
+book on one line is quick. All three rules are tested against a search of every run, in
+src/planner.tests.
