@@ -1,9 +1,10 @@
 # Notes
 
 ## Open questions
-- In a lesson's text, what if a base and its accents aren't one character in Unicode, as with ẹ́? For
-  now each accent joins the character before it if the two make one, and otherwise stays a character
-  of its own. So e, U+0323, U+0301 is read as ẹ and U+0301, whether it was saved composed or not.
+- Should `--quick` keep the space bar where going straight on would type something else? The ticket
+  leaves it out after every lone accent, but then on Q `2^a` comes out as `2â`, `^ 2` loses its space,
+  and the ^ of `x^` is still waiting when the line ends. That breaks rule 9, so for now just those
+  presses stay.
 
 ## Rules that must always hold
 1. Caps lock changes a letter only into its partner in the layout's own pairs, so i never becomes I
@@ -18,10 +19,11 @@
 8. On a layout that requires ı or İ, caps lock never turns a dotted i (i, İ) into a dotless one
    (ı, I), or a dotless one into a dotted one.
 9. Replaying a lesson's keystrokes for a line types exactly that line, and leaves no accent waiting and
-   caps lock off.
+   caps lock off. That goes for `--quick` too.
 10. No run that a lesson's rules allow has fewer presses, and no key outside `--only` is pressed.
 11. A lesson's text is refused for its characters only if one can't be typed, and every such character
     is named.
+12. `--quick` leaves out nothing but presses of the space bar, and adds or moves no keystroke.
 
 ## Other rules
 - For `ways`, shortest means the fewest keystrokes, where a key with its modifiers held is one and each
@@ -68,7 +70,16 @@
 - In a lesson's text, a character that Unicode would only replace with another, such as the ohm sign
   with omega, stays as it is, and so do Hangul jamo. A CR with no LF after it, and a byte-order mark
   anywhere but at the start, are characters to type.
+- In a lesson's text, each accent joins the character before it if Unicode has one character for the
+  two, and otherwise stays a character of its own. So e, U+0323, U+0301 is read as ẹ and U+0301,
+  whether it was saved composed or not.
 - A text with nothing in it has no lines, so `lesson` prints nothing.
 - `--only` takes no spaces around its items. A range may be one key long, as `C01-C01` is, and the space
   bar is a row of its own. A level with shift and AltGr needs both words.
 - If `--only` is given twice, the last list counts.
+- `--quick` chooses the keystrokes, and refuses a text, just as `lesson` does without it. Then it leaves
+  out the space bar after each lone accent, unless rule 9 needs it.
+- A lone accent is a dead key and then the space bar, at any level, which together type the accent as
+  it looks. So `--quick` keeps a space bar that gives another character, as in `dead:´ U+0020 -> '`, or
+  is part of a longer sequence. It also keeps any other key that carries a space.
+- If `--quick` could leave out either of two presses but not both, it leaves out the earlier one.
