@@ -5,6 +5,7 @@
 pub type Position = Int where 0 <= it < position_count
 
 pub const position_count = 49
+pub const space_bar = position_count - 1
 const position_names: List<Text> = list_position_names()
 
 fn list_position_names() -> List<Text> {

@@ -61,11 +61,7 @@ pub fn random_tables(edit rng: random.Rng) -> Tables {
   for _ in 0..rng.below(16) {
     rest = List.filled_by(1 + rng.below(4), _ => words[rng.below(words.size)]).join(" ")
     added = sequence("{words[rng.below(2)]} {rest}", letters.char_list()[rng.below(13)])
-    clashes = sequences.any(known => {
-      known.symbols.starts_with(added.symbols) or added.symbols.starts_with(known.symbols)
-    })
-
-    if not clashes { sequences.push(added) }
+    add_unless_it_clashes(edit sequences, added)
   }
 
   pairs = ["", "iI", "iİ", "iİ ıI", "iİ ıI a^"][rng.below(5)]
@@ -79,6 +75,14 @@ pub fn random_tables(edit rng: random.Rng) -> Tables {
   }
 
   tables
+}
+
+pub fn add_unless_it_clashes(edit sequences: List<Sequence>, added: Sequence) {
+  clashes = sequences.any(known => {
+    known.symbols.starts_with(added.symbols) or added.symbols.starts_with(known.symbols)
+  })
+
+  if not clashes { sequences.push(added) }
 }
 
 // Returns caps lock, and every level of each key that carries anything.
