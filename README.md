@@ -32,9 +32,9 @@ A key is named by its place on a 105-key keyboard, as in ISO 9995, since what it
 A keystroke is `D01`, `shift+D01`, `altgr+D01`, `shift+altgr+D01`, or `caps` for caps lock.
 
 ## Lessons
-`lesson TABLE [FILE] [--only KEYS] [--steps]` prints a line of keystrokes for each line of the file, or
-of standard input. The text has to be UTF-8, or it exits with 2. Its lines end with LF or CR LF, a
-byte-order mark at its start is skipped, and a base with combining accents is the one composed letter.
+`lesson TABLE [FILE] [--only KEYS] [--steps] [--quick]` prints a line of keystrokes for each line of the
+file, or of standard input. The text has to be UTF-8, or it exits with 2. Its lines end with LF or CR LF,
+a byte-order mark at its start is skipped, and a base with combining accents is the one composed letter.
 
 Each line starts and ends with caps lock off. Each character, required or not, is typed by one ordinary
 key or one whole sequence, so on Q, `^x` needs the space bar after the accent. These choose in turn:
@@ -51,6 +51,11 @@ keys, ranges within a row, and the words `shift`, `altgr` and `caps`.
 `--steps` prints a worksheet, with a row for each character as in `ways`, and an empty row after each
 line. A `caps` outside a sequence goes with the next character if it turns caps lock on, and else with
 the previous one.
+
+`--quick` takes those keystrokes, and leaves out the space bar after a lone accent, so on Q `x^2` is
+`B02 shift+E03 E02`. The space bar stays where the line would come out wrong without it: before a key
+that takes the accent (`2^a` would be `2â`), before a space, and at the end of a line. A worksheet has
+the same rows, less those presses. The same texts are refused, so `--only` still needs `space`.
 
 If any character can't be typed, no keystrokes are printed. Standard error has a line for each, with
 its first use and its count. "Yet" means that the layout can type it, but not with the listed keys.

@@ -12,6 +12,7 @@ import ./learned { Learned }
 import ./lesson
 import ./lesson_text
 import ./pairs
+import ./quick
 import ./source { Declaration }
 import ./symbols
 import ./typing
@@ -66,6 +67,7 @@ data Compile {
 data Lesson {
   only: Text?,  // the keys that may be pressed, such as C01-C11,space,shift
   steps: Bool,  // print a worksheet, with a row for each character
+  quick: Bool,  // leave out the space bar after a lone accent, where the line doesn't need it
 }
 
 Command is cli.Cli
@@ -201,14 +203,22 @@ fn print_lesson(table: cli.File, file: cli.File?, options: Lesson) {
   layout = load(table)
   lines = read_lesson(file)
   for row, keystrokes in lesson.plan(layout, known, lines) {
+    skips = if options.quick {
+      quick.find_skips(layout, keystrokes)
+    } else {
+      List.filled(keystrokes.size, false)
+    }
+
     if options.steps {
+      var start = 0
       for at, step in lesson.split_into_steps(layout, keystrokes) {
-        print_row(lines[row][at], step)
+        print_row(lines[row][at], quick.without(step, skips[start..start + step.size]))
+        start += step.size
       }
 
       Console.print("")
     } else {
-      Console.print(keys.spell_keystrokes(keystrokes))
+      Console.print(keys.spell_keystrokes(quick.without(keystrokes, skips)))
     }
   }
 }
