@@ -203,24 +203,34 @@ fn print_lesson(table: cli.File, file: cli.File?, options: Lesson) {
   layout = load(table)
   lines = read_lesson(file)
   for row, keystrokes in lesson.plan(layout, known, lines) {
-    skips = if options.quick {
-      quick.find_skips(layout, keystrokes)
-    } else {
-      List.filled(keystrokes.size, false)
-    }
-
-    if options.steps {
-      var start = 0
+    if options.quick {
+      print_quick_line(layout, lines[row], keystrokes, options.steps)
+    } else if options.steps {
       for at, step in lesson.split_into_steps(layout, keystrokes) {
-        print_row(lines[row][at], quick.without(step, skips[start..start + step.size]))
-        start += step.size
+        print_row(lines[row][at], step)
       }
 
       Console.print("")
     } else {
-      Console.print(keys.spell_keystrokes(quick.without(keystrokes, skips)))
+      Console.print(keys.spell_keystrokes(keystrokes))
     }
   }
+}
+
+// The rows are cut from the usual keystrokes, since the next key may be what types a lone accent.
+fn print_quick_line(layout: Layout, line: [Char], keystrokes: [Keystroke], is_worksheet: Bool) {
+  skips = quick.find_skips(layout, keystrokes)
+  if not is_worksheet {
+    return Console.print(keys.spell_keystrokes(quick.without(keystrokes, skips)))
+  }
+
+  var start = 0
+  for at, step in lesson.split_into_steps(layout, keystrokes) {
+    print_row(line[at], quick.without(step, skips[start..start + step.size]))
+    start += step.size
+  }
+
+  Console.print("")
 }
 
 fn read_learned(only: Str?) -> Learned {
