@@ -55,6 +55,17 @@ echo "$(repeat 250000 'AB cd KÂR, ')" > book
 "$PROGRAM" lesson q.klay book | "$PROGRAM" replay q.klay | cmp - book
 test "$("$PROGRAM" lesson q.klay book --steps | wc -l)" -eq 2750001
 
+# A quick lesson on one line, in which half of the accents need their space bar.
+echo "$(repeat 250000 'x^2 2^a ^^ ')" > drill
+"$PROGRAM" lesson q.klay drill --quick | "$PROGRAM" replay q.klay | cmp - drill
+test "$("$PROGRAM" lesson q.klay drill --quick --steps | grep -c 'E03 space')" -eq 500000
+
+# Only the end of a very long sequence shows whether an accent needs its space bar.
+printf 'layout lone extends long\nkey space U+0020\nsequence dead:^ U+0020 -> ^\n' > lone.layout
+"$PROGRAM" compile long.layout lone.layout -o lone.klay
+echo "^$(repeat 499999 a)b^$(repeat 500000 a)" | "$PROGRAM" lesson lone.klay --quick > keystrokes
+echo "D01$(repeat 499999 ' D02') D03 D01 space$(repeat 500000 ' D02')" | cmp - keystrokes
+
 # A lesson with very long sequences, and one in which very many sequences give the same letter.
 test "$(echo xyz | "$PROGRAM" lesson alike.klay | "$PROGRAM" replay alike.klay)" = xyz
 test "$(echo xİx | "$PROGRAM" lesson caps.klay | "$PROGRAM" replay caps.klay)" = xİx

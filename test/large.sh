@@ -26,6 +26,7 @@ test "$(wc -c < typed)" -eq $((count * 5))
 
 # As a lesson, each has the same keystrokes. With no keys but the accent, each is named.
 "$PROGRAM" lesson large.klay typed | cmp - keystrokes
+"$PROGRAM" lesson large.klay typed --quick | cmp - keystrokes
 code=0
 "$PROGRAM" lesson large.klay typed --only space 2> err || code=$?
 test "$code" = 1
