@@ -94,7 +94,7 @@ little-endian CRC-32 of all that.
 The proofs begin once the source text has been read into lines, keystrokes and `--only` into keys, and
 a lesson into characters. They end at the bytes that are saved, and at the text and the keystrokes that
 are then handed over for printing. The rules that they refer to are in src/inheritance_rules.stet,
-src/typing_rules.stet and src/lesson_rules.stet.
+src/typing_rules.stet, src/lesson_rules.stet and src/quick.stet.
 
 **Proved of inheritance:**
 - A layout has just the key levels, pairs, sequences and required letters that its ancestors' lines,
@@ -126,12 +126,16 @@ src/typing_rules.stet and src/lesson_rules.stet.
 - Each way types just its character, and ways can be joined into words. No other way has fewer
   keystrokes, or as many with fewer modifiers.
 
-**Proved of lessons,** against all runs of keystrokes, of any length:
+**Proved of lessons,** before `--quick` shortens them, against all runs of keystrokes, of any length:
 - A line's keystrokes type exactly that line, each character by one ordinary key or one whole sequence.
   They leave no accent waiting and caps lock off, and press nothing that isn't listed.
 - No other such run has fewer presses, or as many with fewer keys struck while caps lock is on.
 - A text is refused for its characters if, and only if, one can't be typed with the listed keys. All
   such characters are named, and no others. One is marked "yet" just if the layout can type it.
+
+**Proved of `--quick`:**
+- It leaves out only presses of the space bar that type a lone accent, and adds or moves no keystroke.
+- The keystrokes that are left still type exactly the line, with no accent waiting and caps lock off.
 
 **Proved of files:**
 - The only file that's saved holds the layout that was flattened, and only once a way has been found
@@ -155,3 +159,7 @@ against plain versions in src/model.tests and src/families.tests.
 places, counts and order of the characters that are refused, how `--steps` divides a line, and that a
 book on one line is quick. All three rules are tested against a search of every run, in
 src/planner.tests.
+
+**Only tested, of `--quick`:** that it leaves out every press that the line can do without (against a
+search of every choice, in src/quick.tests), and its worksheet's rows. It looks ahead from each lone
+accent for as long as a sequence may follow, so a sequence of thousands of dead keys can make it slow.

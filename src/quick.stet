@@ -3,16 +3,55 @@
 // An accent that fits no sequence is typed as it looks, so the next key can often do the space
 // bar's job. But that key may take the accent instead, as the a of ^a does, or there may be no next
 // key. So each shortcut is tried on the keyboard, beside the keystrokes that it would replace.
+part proofs/quick
+
 import ./accents { Candidates }
 import ./keys { Keystroke }
 import ./layout { Layout }
 import ./typing { Typing }
+import ./typing_rules { Page, leaves_caps_on, page_of, symbols_given }
+
+// The keystrokes that aren't skipped, in their order.
+spec fn kept_of(run: [Keystroke], skips: [Bool]) -> [Keystroke] {
+  last = run.last() else return []
+  earlier = kept_of(run[..run.size - 1], skips)
+  if skips.get(run.size - 1) == true { earlier } else { earlier + [last] }
+}
+
+// It's the space bar, one accent is waiting, and all that it does is type that accent as it looks.
+spec fn is_lone_space(layout: Layout, run: [Keystroke], at: Int) -> Bool {
+  before = page_of(symbols_given(layout, run[..at]), layout.tables.sequences)
+  after = page_of(symbols_given(layout, run[..at + 1]), layout.tables.sequences)
+  run[at] is :key(keys.space_bar, _)
+    and before.waiting is [accent]
+    and after == Page { typed: before.typed + [accent.char] }
+}
 
 // Says for each keystroke whether it's left out.
 pub fn find_skips(layout: Layout, run: [Keystroke]) -> List<Bool> {
+  spec sequences = layout.tables.sequences
+  claim result.size == run.size
+  claim every at, is_skipped in result {
+    if is_skipped { is_lone_space(layout, run, at) }
+  }
+
+  // A pupil who follows the rest gets the same text, and leaves the keyboard in the same state.
+  claim page_of(symbols_given(layout, kept_of(run, result)), sequences)
+    == page_of(symbols_given(layout, run), sequences)
+  claim leaves_caps_on(kept_of(run, result)) == leaves_caps_on(run)
+
   lone_spaces = find_lone_spaces(layout, run)
   var skips = List<Bool>(), typing = Typing {}, candidates = layout.accents.all_candidates()
   while skips.size < run.size {
+    invariant skips.size <= run.size
+    invariant every at, is_skipped in skips {
+      if is_skipped { lone_spaces[at] }
+    }
+
+    invariant state_of(typing) == after_keys(layout, at_rest(), run[..skips.size])
+    invariant changes_nothing(layout, at_rest(), run[..skips.size], skips)
+    invariant layout.accents.begin_with(candidates, typing.waiting)
+
     start = skips.size
     if lone_spaces[start]
         and try_shortcut(layout, typing, candidates, run[start..], lone_spaces[start..])
@@ -22,7 +61,18 @@ pub fn find_skips(layout: Layout, run: [Keystroke]) -> List<Bool> {
       skips.push(false)
     }
 
-    for keystroke in run[start..skips.size] { typing.press(layout, keystroke, edit candidates) }
+    proof shortcuts_join(layout, run[..skips.size], skips, start)
+    for at in start..skips.size {
+      invariant state_of(typing) == after_keys(layout, at_rest(), run[..at])
+      invariant layout.accents.begin_with(candidates, typing.waiting)
+
+      typing.press(layout, run[at], edit candidates)
+    }
+  }
+
+  proof {
+    from_rest(layout, run)
+    from_rest(layout, kept_of(run, skips))
   }
 
   skips
@@ -31,9 +81,12 @@ pub fn find_skips(layout: Layout, run: [Keystroke]) -> List<Bool> {
 // Returns the keystrokes that aren't left out.
 pub fn without(run: [Keystroke], skips: [Bool]) -> List<Keystroke> {
   require skips.size == run.size
+  claim result == kept_of(run, skips)
 
   var kept = List<Keystroke>()
   for at, keystroke in run {
+    invariant kept == kept_of(run[..at], skips)
+
     if not skips[at] { kept.push(keystroke) }
   }
 
@@ -42,8 +95,17 @@ pub fn without(run: [Keystroke], skips: [Bool]) -> List<Keystroke> {
 
 // Marks each press of the space bar that only types the one accent that's waiting, as it looks.
 fn find_lone_spaces(layout: Layout, run: [Keystroke]) -> List<Bool> {
+  claim result.size == run.size
+  claim every at, is_marked in result { is_marked == is_lone_space(layout, run, at) }
+
   var marks = List<Bool>(), typing = Typing {}, candidates = layout.accents.all_candidates()
-  for keystroke in run {
+  for at, keystroke in run {
+    invariant marks.size == at
+    invariant every done, is_marked in marks { is_marked == is_lone_space(layout, run, done) }
+    invariant typing.page() == page_of(symbols_given(layout, run[..at]), layout.tables.sequences)
+    invariant typing.is_caps_on == leaves_caps_on(run[..at])
+    invariant layout.accents.begin_with(candidates, typing.waiting)
+
     lone_accent: Char? = if typing.waiting is [accent] { accent.char } else { none }
     typed_before = typing.typed.size
     typing.press(layout, keystroke, edit candidates)
@@ -67,11 +129,28 @@ fn try_shortcut(
   run: [Keystroke],
   skips: [Bool],
 ) -> Size? {
+  proved require skips.size == run.size, layout.accents.begin_with(candidates, start.waiting)
+  claim if result is some(size) {
+    1 <= size <= run.size and changes_nothing(layout, state_of(start), run[..size], skips[..size])
+  }
+
+  spec blank = State { page: Page { waiting: start.waiting }, is_caps_on: start.is_caps_on }
   var usual = Typing { waiting: start.waiting, is_caps_on: start.is_caps_on }, quick = copy usual
   var usual_candidates = candidates, quick_candidates = candidates
   for at, keystroke in run {
+    invariant state_of(usual) == after_keys(layout, blank, run[..at])
+    invariant state_of(quick) == after_keys(layout, blank, kept_of(run[..at], skips))
+    invariant layout.accents.begin_with(usual_candidates, usual.waiting)
+    invariant layout.accents.begin_with(quick_candidates, quick.waiting)
+
     usual.press(layout, keystroke, edit usual_candidates)
     if not skips[at] { quick.press(layout, keystroke, edit quick_candidates) }
+    proof {
+      later_skips_are_ignored(run[..at + 1], skips, skips[..at + 1])
+      earlier_text_is_ignored(layout, state_of(start), run[..at + 1])
+      earlier_text_is_ignored(layout, state_of(start), kept_of(run[..at + 1], skips))
+    }
+
     if not quick.typed.is_empty() {
       return if quick == usual { at + 1 } else { none }
     }
