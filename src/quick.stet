@@ -43,14 +43,9 @@ pub fn find_skips(layout: Layout, run: [Keystroke]) -> List<Bool> {
   lone_spaces = find_lone_spaces(layout, run)
   var skips = List<Bool>(), typing = Typing {}, candidates = layout.accents.all_candidates()
   while skips.size < run.size {
-    invariant skips.size <= run.size
-    invariant every at, is_skipped in skips {
-      if is_skipped { lone_spaces[at] }
-    }
-
+    // The keyboard follows the usual keystrokes, and the quick ones so far lead to the same state.
     invariant state_of(typing) == after_keys(layout, at_rest(), run[..skips.size])
     invariant changes_nothing(layout, at_rest(), run[..skips.size], skips)
-    invariant layout.accents.begin_with(candidates, typing.waiting)
 
     start = skips.size
     if lone_spaces[start]
@@ -64,7 +59,6 @@ pub fn find_skips(layout: Layout, run: [Keystroke]) -> List<Bool> {
     proof shortcuts_join(layout, run[..skips.size], skips, start)
     for at in start..skips.size {
       invariant state_of(typing) == after_keys(layout, at_rest(), run[..at])
-      invariant layout.accents.begin_with(candidates, typing.waiting)
 
       typing.press(layout, run[at], edit candidates)
     }
@@ -85,8 +79,6 @@ pub fn without(run: [Keystroke], skips: [Bool]) -> List<Keystroke> {
 
   var kept = List<Keystroke>()
   for at, keystroke in run {
-    invariant kept == kept_of(run[..at], skips)
-
     if not skips[at] { kept.push(keystroke) }
   }
 

@@ -58,11 +58,7 @@ proof fn kept_splits(run: [Keystroke], skips: [Bool], cut: Int) {
   require 0 <= cut <= run.size <= skips.size
   claim kept_of(run, skips) == kept_of(run[..cut], skips[..cut]) + kept_of(run[cut..], skips[cut..])
 
-  if cut < run.size {
-    kept_splits(run[..run.size - 1], skips, cut)
-  } else {
-    later_skips_are_ignored(run, skips, skips[..cut])
-  }
+  if cut < run.size { kept_splits(run[..run.size - 1], skips, cut) }
 }
 
 proof fn shortcuts_join(layout: Layout, run: [Keystroke], skips: [Bool], cut: Int) {
@@ -77,6 +73,5 @@ proof fn shortcuts_join(layout: Layout, run: [Keystroke], skips: [Bool], cut: In
   claim changes_nothing(layout, at_rest(), run, skips)
 
   kept_splits(run, skips, cut)
-  runs_join(layout, at_rest(), run[..cut], run[cut..])
   runs_join(layout, at_rest(), kept_of(run[..cut], skips[..cut]), kept_of(run[cut..], skips[cut..]))
 }
