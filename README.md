@@ -91,38 +91,47 @@ A compiled file is `KLAY`, the byte 1, the `Tables` of src/layout.stet in Stet's
 little-endian CRC-32 of all that.
 
 ## How sure it is
-The proofs begin once the source text has been read into lines, keystrokes and `--only` into keys, and
-a lesson into characters. They end at the bytes that are saved, and at the text and the keystrokes that
-are then handed over for printing. The rules that they refer to are in src/inheritance_rules.stet,
-src/typing_rules.stet, src/lesson_rules.stet and src/quick.stet.
+The proofs start after the input has been read, and stop before anything is printed. So how a source, a
+keystroke, `--only` or a lesson's text is understood is only tested, and so is how an answer is printed.
+The exact rules are in src/inheritance_rules.stet, src/typing_rules.stet, src/lesson_rules.stet and
+src/quick.stet.
+
+Below, a character "can be typed" if one ordinary key or one whole sequence types it. An accent that only
+appears because the next key doesn't fit it, as the ^ of `^x` does, doesn't count.
 
 **Proved of inheritance:**
 - A layout has just the key levels, pairs, sequences and required letters that its ancestors' lines,
   and then its own, give it. So it requires every letter that an ancestor requires, and has all that
   its parent has, apart from what its own lines change.
 - If no layout is named, every layout in the sources is the one that's compiled or an ancestor of it.
-- It's refused only if two layouts have one name, the name that's given is unknown, none is given and
-  no layout descends from all the others, an ancestor is missing or its own descendant, a line removes
-  a sequence that isn't there, sequences clash, or a pair that's left confuses the two kinds of i
-  while ı or İ is required. A circle of parents isn't followed forever.
+- Inheritance fails only for one of these reasons:
+  - Two layouts have the same name.
+  - The name given to `--layout` is unknown, or none is given and no layout descends from all the others.
+  - An ancestor is missing, or inherits from itself. Such a circle isn't followed forever.
+  - A line removes a sequence that isn't there.
+  - The resulting tables are faulty, as described next.
 
 **Proved of a layout's tables:**
 - They're refused as faulty if, and only if, a letter is in two pairs, paired with itself or listed
   twice as required, an accent sequence is both complete and the beginning of another, or ı or İ is
   required and a pair joins a dotted i with a dotless one.
 - Caps lock swaps the letters of each pair, and never turns a key into a letter that it isn't paired
-  with. If ı or İ is required, or the pairs are i İ and ı I, it never adds or drops the dot of the i
-  that a key gives.
+  with.
+- If ı or İ is required, or the layout has `pair i İ` and `pair ı I`, caps lock never turns a key's i or
+  İ into ı or I, or the other way round. That doesn't cover accents. A layout that extends latin and
+  keeps its `sequence dead:^ I -> Î` types Î from the ı key, with no warning. The shipped Turkish
+  layouts remove those sequences.
 
 **Proved of typing,** for each keystroke and for a whole line:
 - An accent waits for as long as a sequence may follow. A complete sequence types its character. If
   none fits, what was waiting is typed as it looks, and then the key acts as usual.
 - Nothing is lost, added or moved. All that the keys give is typed as it is, typed as part of a whole
-  sequence, or still waiting at the end. A letter only waits if a sequence could still take it.
+  sequence, or still waiting at the end, which `replay` shows only in a warning. A letter only waits if a
+  sequence could still take it.
 
 **Proved of ways,** against all runs of keystrokes, of any length:
-- A layout is refused for its alphabet if, and only if, there's no way to type one of its required
-  characters. All such characters are named, and no others.
+- A layout is refused for its alphabet if, and only if, it requires a character that can't be typed.
+  All such characters are named, and no others.
 - Each way types just its character, and ways can be joined into words. No other way has fewer
   keystrokes, or as many with fewer modifiers.
 
@@ -131,19 +140,20 @@ src/typing_rules.stet, src/lesson_rules.stet and src/quick.stet.
   They leave no accent waiting and caps lock off, and press nothing that isn't listed.
 - No other such run has fewer presses, or as many with fewer keys struck while caps lock is on.
 - A text is refused for its characters if, and only if, one can't be typed with the listed keys. All
-  such characters are named, and no others. One is marked "yet" just if the layout can type it.
+  such characters are named, and no others. The message says "can't yet type" if, and only if, the
+  whole keyboard can type the character.
 
 **Proved of `--quick`:**
 - It leaves out only presses of the space bar that type a lone accent, and adds or moves no keystroke.
 - The keystrokes that are left still type exactly the line, with no accent waiting and caps lock off.
 
 **Proved of files:**
-- The only file that's saved holds the layout that was flattened, and only once a way has been found
-  for each of its required characters. It reads back as those tables.
+- The only file that's saved holds the compiled layout, with all that it inherits, and reads back as the
+  same tables. It's saved only if each required character can be typed.
 - A compiled file is loaded only if its checksum is right, and its tables pass the checks above on
   pairs, sequences and the alphabet. `replay`, `ways`, `lesson` and `decompile` use only tables loaded
   that way.
-- Parsing a source, flattening it, finding ways and decoding a file never panic.
+- Parsing a source, applying inheritance, finding ways and decoding a compiled file never panic.
 
 **Checked on every run:** each way is also replayed before it's used. That check is proved to pass.
 
