@@ -125,6 +125,16 @@ test "a source is never overwritten" with scenarios {
   })
 }
 
+test "a layout isn't lost when the table's name is forgotten" with scenarios {
+  ankara = "layout ankara extends turkish-q\nrequire ə\nkey C03 same same ə\n"
+  with_tool(() => {
+    write_file("ankara.layout", ankara)
+    expect run_command("compile -l turkish-q -o ankara.layout {turkish}")
+      == failure(2, "ankara.layout isn't a compiled table")
+    expect read_file("ankara.layout") == ankara
+  })
+}
+
 fn with_two_layouts(scene: fn()) {
   files = [("a", "layout a\nkey D01 a"), ("b", "layout b\nkey D01 b")]
   scenarios.run(main, autostart: false, files: files.map(x => (x.0, x.1.bytes)), () => {
