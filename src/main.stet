@@ -28,6 +28,20 @@ claim before io.save(_, file) {
   any inheritance.flatten(_, _) returned layout { compiled.decode(file) == layout.tables }
 }
 
+// An ordinary file is replaced only if it was found to be empty, or to begin as a table does.
+claim before io.save(path, _) {
+  any io.stat(examined) returned found {
+    examined == path
+      and if found is some(stat) and stat.kind is :file {
+        every contents: List<u8> {
+          if io.holds(path.display(), contents) {
+            contents.is_empty() or contents.starts_with("KLAY\u{1}")
+          }
+        }
+      }
+  }
+}
+
 // Whatever a command replays, lists, teaches or decompiles has passed the checks of `load`.
 claim before replay_line(used, _, _) {
   any load(_) returned loaded { used.tables == loaded.tables }
