@@ -24,6 +24,7 @@
 11. A lesson's text is refused for its characters only if one can't be typed, and every such character
     is named.
 12. `--quick` leaves out nothing but presses of the space bar, and adds or moves no keystroke.
+13. `compile` never destroys a file's contents unless they begin as a compiled table does.
 
 ## Other rules
 - For `ways`, shortest means the fewest keystrokes, where a key with its modifiers held is one and each
@@ -65,7 +66,10 @@
   version wrote it. It's also refused if it lists a required letter twice, which the compiler never
   does. A hand-made file that encodes its tables in another valid way is accepted, and recompiles to
   the usual bytes for the same tables.
-- `compile` refuses to write over one of its sources.
+- `compile` refuses to write over one of its sources. It checks the layout and gives its warnings first,
+  and looks at what `--out` holds last.
+- A name such as /dev/stdout is a link like any other. So if it leads to an ordinary file, that has to be
+  empty or a table, even after `>>`.
 - `lesson` checks `--only` first, then the table, and then the text.
 - In a lesson's text, a character that Unicode would only replace with another, such as the ohm sign
   with omega, stays as it is, and so do Hangul jamo. A CR with no LF after it, and a byte-order mark

@@ -14,6 +14,9 @@ type the alphabet that it requires. layouts/ has the Turkish Q and F arrangement
 `--layout` can be left out if one layout descends from all the others. With no keystrokes, `replay`
 reads lines of them from standard input, and starts each with caps lock off and no accent waiting.
 
+`compile` replaces an ordinary file, also through a link, only if it's empty or begins as a table does,
+however damaged the rest. If it holds anything else or can't be read, it's left alone, with exit 2.
+
 It exits with 1 if a layout, a table, a keystroke or a lesson's character is refused, 2 for a wrong
 command line or a file that can't be read, 3 if the table can't be written, and 101 if standard output
 can't. If that's a pipe that has been closed, as by `head`, it ends quietly with 141.
@@ -150,6 +153,8 @@ appears because the next key doesn't fit it, as the ^ of `^x` does, doesn't coun
 **Proved of files:**
 - The only file that's saved holds the compiled layout, with all that it inherits, and reads back as the
   same tables. It's saved only if each required character can be typed.
+- An ordinary file is replaced only if it was read first, and was empty or began with `KLAY` and the
+  byte 1. That doesn't cover what another program puts there between that read and the save.
 - A compiled file is loaded only if its checksum is right, and its tables pass the checks above on
   pairs, sequences and the alphabet. `replay`, `ways`, `lesson` and `decompile` use only tables loaded
   that way.

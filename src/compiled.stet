@@ -4,7 +4,7 @@ import crc
 import ./layout { Tables }
 
 // The last byte is the version of this framing.
-const signature = "KLAY\u{1}"
+pub const signature = "KLAY\u{1}"
 const checksum_size = 4
 
 pub table Unreadable | message: Str {

@@ -110,9 +110,23 @@ fn compile(sources: [cli.File], options: Compile) {
       fail Failure { trouble: :cannot_start, message: "--out is one of the sources" }
     }
 
+    if io.stat(out) is some(stat) and stat.kind is :file { refuse_unless_table(options.out) }
     io.save(out, compiled.encode(layout.tables))
   } catch io.Error(e) {
     fail Failure { trouble: :cannot_write, message: e.unquoted() }
+  }
+}
+
+// Only the signature is read, so that a damaged table can be compiled again. An empty file passes
+// too, since it has nothing to lose.
+fn refuse_unless_table(file: cli.File) {
+  var start = List.filled(compiled.signature.size, u8(0))
+  size = io.open(file.path()).read_at(0, edit start) catch e {
+    fail Failure { trouble: :cannot_start, message: e.unquoted() }
+  }
+
+  if size > 0 and start[..size] != compiled.signature.bytes {
+    fail Failure { trouble: :cannot_start, message: "{file.text()} isn't a compiled table" }
   }
 }
 

@@ -1,7 +1,8 @@
 // These tests run the real main on a simulated machine.
+import file_details
 import server/scenarios {
-  CommandResult, check_all_or_nothing, check_concurrent, read_file, read_file_bytes, run_command,
-  write_file,
+  CommandResult, check_all_or_nothing, check_concurrent, main_host, read_file, read_file_bytes,
+  run_command, write_file,
 }
 import unicode
 import ./helpers { sequence, tables_of }
@@ -132,6 +133,35 @@ test "a layout isn't lost when the table's name is forgotten" with scenarios {
     expect run_command("compile -l turkish-q -o ankara.layout {turkish}")
       == failure(2, "ankara.layout isn't a compiled table")
     expect read_file("ankara.layout") == ankara
+  })
+}
+
+test "a file that only nearly begins as a table does is left alone" with scenarios {
+  contents = each("K", "KLAY", "KLAY\u{0}", "KLAY\u{2}more", "klay\u{1}", "\nKLAY\u{1}", "\u{0}")
+  with_two_layouts(() => {
+    write_file("mine", contents)
+    expect run_command("compile a -o mine") == failure(2, "mine isn't a compiled table")
+    expect read_file("mine") == contents
+  })
+}
+
+test "an empty file is replaced, and so is a table, however damaged" with scenarios {
+  with_two_layouts(() => {
+    write_file("cut.klay", each("", "KLAY\u{1}", "KLAY\u{1}cut short"))
+    expect run_command("compile a -o cut.klay") == CommandResult {}
+    expect read_file_bytes("cut.klay") == read_file_bytes("out")
+  })
+}
+
+test "a file that can't be read is left alone, even if it's a table" with scenarios {
+  with_two_layouts(() => {
+    old_table = read_file_bytes("out")
+    main_host().edit_disk(disk => with Fs, Disk, FileInfo, FileControl = edit disk {
+      file_details.chmod("out", 0o200) catch _ { panic("the file is there") }
+    })
+
+    expect run_command("compile b -o out") == failure(2, "out: access is denied")
+    expect read_file_bytes("out") == old_table
   })
 }
 

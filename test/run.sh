@@ -20,3 +20,28 @@ test "$("$PROGRAM" ways q.klay | cut -f 2 | "$PROGRAM" replay q.klay | tail -n 6
 "$PROGRAM" decompile q.klay > flat.layout
 "$PROGRAM" compile flat.layout -o again.klay
 cmp q.klay again.klay
+
+compile_to() {
+  code=0
+  "$PROGRAM" compile flat.layout -o "$1" 2> err || code=$?
+  echo "$code $(cat err)"
+}
+
+# A link is judged by the file that it leads to.
+ln -s linked link
+test "$(compile_to link)" = "0 "
+test "$(compile_to link)" = "0 "
+cmp q.klay linked
+cp broken.layout linked
+test "$(compile_to link)" = "2 keylay: link isn't a compiled table"
+cmp broken.layout linked
+
+# A folder, a pipe or a device isn't read.
+mkdir folder
+mkfifo pipe
+test "$(compile_to folder)" = "3 keylay: folder: it's a folder"
+test "$(compile_to pipe)" = "3 keylay: pipe: it's a pipe, a socket or a device that can't be used here"
+test "$(compile_to /dev/null)" = "0 "
+"$PROGRAM" compile flat.layout -o /dev/stdout | cmp - q.klay
+"$PROGRAM" compile flat.layout -o /dev/stdout > redirected
+cmp q.klay redirected
