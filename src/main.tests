@@ -438,6 +438,51 @@ test "in the shipped layouts, caps lock gives the Turkish capital of whatever an
   })
 }
 
+fn twin_warning(name: Str, present: Str, absent: Str) -> Text {
+  "keylay: warning: layout {name} has a sequence for `{present}` but none for `{absent}`\n"
+}
+
+test "a Turkish layout that keeps latin's sequences for i and I is warned of each" with scenarios {
+  with_tool(() => {
+    text = read_file("turkish.layout") else panic("it's shipped")
+    kept = text.lines().filter(line => not line.starts_with("sequence"))
+    write_file("turkish.layout", kept.join("\n"))
+
+    var stderr = ""
+    for accent in "^¨´`".chars {
+      stderr.add(twin_warning("turkish-q", "dead:{accent} i", "dead:{accent} İ"))
+      stderr.add(twin_warning("turkish-q", "dead:{accent} I", "dead:{accent} ı"))
+    }
+
+    expect run_command("compile {turkish} -l turkish-q -o out") == CommandResult { stderr }
+    expect run_command("replay out caps B07 C11 C09 C09 shift+E03 C11") == printing(["MİLL^İ"])
+  })
+}
+
+test "a sequence's twin may come from another generation" with scenarios {
+  text = """
+    layout base
+    key E03 3 dead:^
+    key D08 ı I
+    key C11 i İ
+    pair i I
+    sequence dead:^ i -> î
+    sequence dead:^ I -> Î
+    layout school extends base
+    require i İ ı I î Î
+    pair i İ
+    pair ı I
+    """
+  dotted = twin_warning("school", "dead:^ i", "dead:^ İ")
+  dotless = twin_warning("school", "dead:^ I", "dead:^ ı")
+  with_tool(() => {
+    write_file("a", text)
+    expect run_command("compile a -o out") == CommandResult { stderr: dotted + dotless }
+    write_file("a", "{text}\nsequence dead:^ İ -> Î")
+    expect run_command("compile a -o out") == CommandResult { stderr: dotless }
+  })
+}
+
 test "a character that can't be seen is refused, and doesn't shift a key's levels" with scenarios {
   (char, code) = each(('\u{a0}', "U+00A0"), ('\u{200b}', "U+200B"))
   with_tool(() => {
