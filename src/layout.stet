@@ -164,3 +164,21 @@ pub fn Layout.missing_pairs(self) -> List<Pair> {
   if not needs_turkish_pairs(@tables) { return [] }
   turkish_pairs.filter(pair => @pairs.swapped(pair.small) != pair.capital)
 }
+
+// The symbols with i and İ exchanged, and ı and I. A dead key stays, as it does under caps lock.
+spec fn exchanged(pressed: [Symbol]) -> [Symbol] {
+  pressed.map(symbol => match (symbol.char, symbol.is_dead) {
+    ('i', false) => Symbol { char: 'İ' }
+    ('İ', false) => Symbol { char: 'i' }
+    ('ı', false) => Symbol { char: 'I' }
+    ('I', false) => Symbol { char: 'ı' }
+    else => symbol
+  })
+}
+
+// ı or İ is required, and there's a sequence for these symbols but none for their twin.
+pub spec fn lacks_twin(tables: Tables, pressed: [Symbol]) -> Bool {
+  (tables.required.has('ı') or tables.required.has('İ'))
+    and (any sequence in tables.sequences { sequence.symbols == pressed })
+    and (every sequence in tables.sequences { sequence.symbols != exchanged(pressed) })
+}

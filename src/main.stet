@@ -7,7 +7,7 @@ import ./compiled
 import ./decompile
 import ./inheritance
 import ./keys { Keystroke }
-import ./layout { DotsMixed, Layout, RequiredTwice, read_name }
+import ./layout { DotsMixed, Layout, RequiredTwice, lacks_twin, read_name }
 import ./learned { Learned }
 import ./lesson
 import ./lesson_text
@@ -26,6 +26,15 @@ claim before io.save(_, file) {
 // It holds the very layout that was flattened from the sources.
 claim before io.save(_, file) {
   any inheritance.flatten(_, _) returned layout { compiled.decode(file) == layout.tables }
+}
+
+// A layout that requires ı or İ is never saved in silence with a sequence that has no twin.
+claim before io.save(_, _) {
+  every inheritance.flatten(_, _) returned layout {
+    every sequence in layout.tables.sequences {
+      if lacks_twin(layout.tables, sequence.symbols) { Log.line called }
+    }
+  }
 }
 
 // An ordinary file is replaced only if it was found to be empty, or to begin as a table does.

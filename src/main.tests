@@ -1,5 +1,6 @@
 // These tests run the real main on a simulated machine.
 import file_details
+import random
 import server/scenarios {
   CommandResult, check_all_or_nothing, check_concurrent, main_host, read_file, read_file_bytes,
   run_command, write_file,
@@ -480,6 +481,27 @@ test "a sequence's twin may come from another generation" with scenarios {
     expect run_command("compile a -o out") == CommandResult { stderr: dotted + dotless }
     write_file("a", "{text}\nsequence dead:^ İ -> Î")
     expect run_command("compile a -o out") == CommandResult { stderr: dotless }
+  })
+}
+
+test "if ı or İ is required, just the sequences with no twin are named" (seed: u64) with scenarios {
+  var rng = random.new(seed), twins = Map<Text, Text>()
+  words = [("i", "İ"), ("İ", "i"), ("ı", "I"), ("I", "ı"), ("a", "a"), ("dead:i", "dead:i")]
+  for _ in 0..rng.below(40) {
+    (one, other) = (words[rng.below(6)], words[rng.below(6)])
+    twins["dead:^ {one.0} {other.0}"] = "dead:^ {one.1} {other.1}"
+  }
+
+  required = ['ı', 'İ', 'i'][rng.below(3)]
+  var text = "layout mine\nkey D01 i İ ı I\npair i İ\npair ı I\nrequire {required}\n", stderr = ""
+  for pressed, twin in twins {
+    text.add("sequence {pressed} -> {rng.below(10)}\n")
+    if required != 'i' and not twins.has(twin) { stderr.add(twin_warning("mine", pressed, twin)) }
+  }
+
+  with_tool(() => {
+    write_file("mine", text)
+    expect run_command("compile mine -o out") == CommandResult { stderr }
   })
 }
 
