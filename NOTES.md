@@ -25,6 +25,7 @@
     is named.
 12. `--quick` leaves out nothing but presses of the space bar, and adds or moves no keystroke.
 13. `compile` never destroys a file's contents unless they begin as a compiled table does.
+14. A layout that requires ı or İ never compiles silently with a sequence that has no twin.
 
 ## Other rules
 - For `ways`, shortest means the fewest keystrokes, where a key with its modifiers held is one and each
@@ -52,7 +53,9 @@
   inheritance joins a dotted i with a dotless one. One that requires neither may, with no warning.
 - The first such pair is reported at the heading of the layout that's compiled, since the pair's own
   line may be right for the parent that has it.
-- Only `compile` warns of a missing pair of i. A pair counts in either order, so `pair İ i` will do.
+- Only `compile` warns of a missing pair or twin. A pair counts in either order, so `pair İ i` will do.
+- A dead key is the same in a twin, even `dead:i`, since caps lock doesn't change it. Sequences with no
+  twin are named in the order in which `decompile` prints them.
 - Of two ways with as many keystrokes, the one with fewer modifiers is preferred. So within a sequence,
   caps lock is pressed early if that saves a modifier, and otherwise as late as it can be.
 - In the shipped Turkish layouts, only İ takes an accent to give Î, Ï, Í or Ì. An accent and then I is

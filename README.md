@@ -87,6 +87,8 @@ A source is UTF-8 text with one or more layouts. Spaces separate its words.
 - A layout that requires ı or İ is refused if, after inheritance, a pair joins a dotted i (i, İ) with
   a dotless one (ı, I). Any other layout may have such a pair, as German does.
 - If it requires ı or İ and only lacks `pair i İ` or `pair ı I`, it compiles with a warning.
+- If it requires ı or İ, it's also warned of each sequence, after inheritance, that has no twin. A twin
+  has the same symbols, with every i and İ exchanged, and every ı and I. What it types doesn't matter.
 - If no sequence fits, the accent is typed as it looks, and then the key acts as usual: `^x`.
 - A way types its character alone, and leaves caps lock off. The shortest has the fewest keystrokes.
 
@@ -122,8 +124,10 @@ appears because the next key doesn't fit it, as the ^ of `^x` does, doesn't coun
   with.
 - If ı or İ is required, or the layout has `pair i İ` and `pair ı I`, caps lock never turns a key's i or
   İ into ı or I, or the other way round. That doesn't cover accents. A layout that extends latin and
-  keeps its `sequence dead:^ I -> Î` types Î from the ı key, with no warning. The shipped Turkish
-  layouts remove those sequences.
+  keeps its `sequence dead:^ I -> Î` types Î from the ı key, and only gets a warning. The shipped
+  Turkish layouts remove those sequences.
+- If ı or İ is required, just the sequences that have no twin are found, and `compile` doesn't save a
+  layout that has one without printing a warning. That each has its own line is only tested.
 
 **Proved of typing,** for each keystroke and for a whole line:
 - An accent waits for as long as a sequence may follow. A complete sequence types its character. If

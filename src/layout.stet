@@ -182,3 +182,30 @@ pub spec fn lacks_twin(tables: Tables, pressed: [Symbol]) -> Bool {
     and (any sequence in tables.sequences { sequence.symbols == pressed })
     and (every sequence in tables.sequences { sequence.symbols != exchanged(pressed) })
 }
+
+// Returns what Turkish caps lock makes of the four i's in a sequence.
+pub fn twin_of(pressed: [Symbol]) -> List<Symbol> {
+  claim result == exchanged(pressed)
+
+  pressed.map(symbol => {
+    for pair in turkish_pairs {
+      if symbol == Symbol { char: pair.small } { return Symbol { char: pair.capital } }
+      if symbol == Symbol { char: pair.capital } { return Symbol { char: pair.small } }
+    }
+
+    symbol
+  })
+}
+
+// Returns the sequences whose twins the alphabet calls for, and the layout doesn't have.
+pub fn Layout.sequences_without_twins(self) -> List<Sequence> {
+  claim result == @tables.sequences.filter(sequence => lacks_twin(@tables, sequence.symbols))
+
+  if not needs_turkish_pairs(@tables) { return [] }
+  known = Set.of(@tables.sequences.map(sequence => sequence.symbols))
+  prove every sequence in @tables.sequences {
+    lacks_twin(@tables, sequence.symbols) == not known.has(exchanged(sequence.symbols))
+  }
+
+  @tables.sequences.filter(sequence => not known.has(twin_of(sequence.symbols)))
+}

@@ -7,7 +7,7 @@ import ./compiled
 import ./decompile
 import ./inheritance
 import ./keys { Keystroke }
-import ./layout { DotsMixed, Layout, RequiredTwice, lacks_twin, read_name }
+import ./layout { DotsMixed, Layout, RequiredTwice, lacks_twin, read_name, twin_of }
 import ./learned { Learned }
 import ./lesson
 import ./lesson_text
@@ -108,10 +108,7 @@ data Failure { trouble: Trouble, message: Text }
 fn compile(sources: [cli.File], options: Compile) {
   layout = read_layout(sources, options.layout.map(name => read_name(name)))
   _ = find_ways(layout)
-  missing = layout.missing_pairs().map(pair => "`{pair.spelled()}`")
-  if not missing.is_empty() {
-    warn("layout {layout.tables.name} lacks {missing.join(" and ")}, which caps lock needs")
-  }
+  warn_about_caps_lock(layout)
 
   out = options.out.path()
   {
@@ -123,6 +120,24 @@ fn compile(sources: [cli.File], options: Compile) {
     io.save(out, compiled.encode(layout.tables))
   } catch io.Error(e) {
     fail Failure { trouble: :cannot_write, message: e.unquoted() }
+  }
+}
+
+fn warn_about_caps_lock(layout: Layout) {
+  claim every sequence in layout.tables.sequences {
+    if lacks_twin(layout.tables, sequence.symbols) { Log.line called }
+  }
+
+  name = layout.tables.name
+  missing = layout.missing_pairs().map(pair => "`{pair.spelled()}`")
+  if not missing.is_empty() {
+    warn("layout {name} lacks {missing.join(" and ")}, which caps lock needs")
+  }
+
+  for sequence in layout.sequences_without_twins() {
+    present = symbols.spell_symbols(sequence.symbols)
+    absent = symbols.spell_symbols(twin_of(sequence.symbols))
+    warn("layout {name} has a sequence for `{present}` but none for `{absent}`")
   }
 }
 

@@ -253,7 +253,8 @@ test "a way is printed beside its character" with scenarios {
       "mine",
       "layout mine\nkey D01 i dead:^ U+0020\npair i İ\nsequence dead:^ i -> î\nrequire î İ U+0020",
     )
-    expect run_command("compile mine -o out") == lacking("mine", "`pair ı I`")
+    stderr = lacking("mine", "`pair ı I`").stderr + twin_warning("mine", "dead:^ i", "dead:^ İ")
+    expect run_command("compile mine -o out") == CommandResult { stderr }
     expect run_command("ways out")
       == CommandResult { stdout: "î\tshift+D01 D01\nİ\tcaps D01 caps\nU+0020\taltgr+D01\n" }
   })

@@ -80,6 +80,16 @@ awk 'BEGIN {
 "$PROGRAM" compile many.layout -o many.klay
 test "$(repeat 100000 'x\n' | "$PROGRAM" lesson many.klay | uniq)" = "D01$(repeat 15 ' D02')"
 
+# Each of very many sequences lacks its twin, and so does a very long one, which is named in full.
+{
+  printf 'layout twinless\nkey D01 i İ ı I\npair i İ\npair ı I\nrequire ı\n'
+  awk 'BEGIN { for (n = 0; n < 200000; n++) printf "sequence dead:^ i U+%X -> x\n", 65536 + n }'
+  echo "sequence dead:^$(repeat 250000 ' I') -> x"
+} > twinless.layout
+"$PROGRAM" compile twinless.layout -o twinless.klay 2> err
+test "$(grep -c 'but none for' err)" -eq 200001
+test "$(tail -n 1 err | cut -d '`' -f 4)" = "dead:^$(repeat 250000 ' ı')"
+
 # A letter under a very tall pile of accents.
 code=0
 echo "a$(repeat 500000 "$(printf '\314\202\314\261')")" | "$PROGRAM" lesson q.klay 2> err || code=$?
