@@ -506,6 +506,25 @@ test "if ı or İ is required, just the sequences with no twin are named" (seed:
   })
 }
 
+test "in a child of Q or F, caps lock acts on a key that carries â, î or û" with scenarios {
+  parent = each("turkish-q", "turkish-f")
+  (small, capital) = each(('â', 'Â'), ('î', 'Î'), ('û', 'Û'))
+  with_tool(() => {
+    write_file("mine", "layout mine extends {parent}\nkey C01 same same {small} {capital}")
+    expect run_command("compile {turkish} mine -l mine -o out") == CommandResult {}
+    expect run_command("replay out caps C08 altgr+C01 D04")
+      == printing([if parent == "turkish-q" { "K{capital}R" } else { "M{capital}I" }])
+  })
+}
+
+test "a letter and its capital that are on keys, but in no pair, get a warning" with scenarios {
+  with_tool(() => {
+    write_file("a", "layout base\nkey C01 a A â\npair a A\nlayout school extends base\nkey C02 Â")
+    expect run_command("compile a -o out") == lacking("school", "`pair â Â`")
+    expect run_command("replay out caps C01 altgr+C01") == printing(["Aâ"])
+  })
+}
+
 test "a character that can't be seen is refused, and doesn't shift a key's levels" with scenarios {
   (char, code) = each(('\u{a0}', "U+00A0"), ('\u{200b}', "U+200B"))
   with_tool(() => {
