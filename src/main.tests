@@ -525,6 +525,50 @@ test "a letter and its capital that are on keys, but in no pair, get a warning" 
   })
 }
 
+test "just the letters that caps lock would miss are named, in order of code" (seed: u64)
+    with scenarios {
+  capitals = [('a', 'A'), ('â', 'Â'), ('ÿ', 'Ÿ'), ('ğ', 'Ğ'), ('ς', 'Σ'), ('σ', 'Σ'), ('𐐨', '𐐀')]
+  chars = "aAâÂÿŸğĞςσΣ𐐨𐐀iİıIßẞǅǄⓐⒶ1".char_list()
+  var rng = random.new(seed), tables = tables_of([]), carried = Set<Char>()
+  for position in 0..keys.position_count {
+    symbol = symbols.Symbol { char: chars[rng.below(chars.size)], is_dead: rng.below(4) == 0 }
+    tables.keys[position][rng.below(keys.level_count)] = symbol
+    if not symbol.is_dead { carried.add(symbol.char) }
+  }
+
+  var unpaired = copy chars
+  rng.shuffle(edit unpaired)
+  for _ in 0..rng.below(5) {
+    tables.pairs.push(pairs.Pair { small: unpaired.remove(0), capital: unpaired.remove(0) })
+  }
+
+  var stderr = ""
+  for (small, capital) in capitals {
+    if [small, capital].all(char => carried.has(char) and unpaired.has(char)) {
+      stderr.add(lacking("test", "`pair {small} {capital}`").stderr)
+    }
+  }
+
+  with_tool(() => {
+    write_file("a", decompile.to_source(tables))
+    expect run_command("compile a -o out") == CommandResult { stderr }
+    expect read_file_bytes("out") == compiled.encode(tables)
+  })
+}
+
+test "the shipped layouts pair every letter that they require" with scenarios {
+  arrangement = each("q", "f")
+  with_tool(() => {
+    compile_turkish(arrangement)
+    file = read_file_bytes("{arrangement}.klay") else panic("it was just compiled")
+    tables = compiled.decode(file)
+    for small in tables.required.filter(unicode.is_lower) {
+      capital = if small == 'i' { 'İ' } else { unicode.upper_char(small) }
+      expect tables.pairs.has(pairs.Pair { small, capital })
+    }
+  })
+}
+
 test "a character that can't be seen is refused, and doesn't shift a key's levels" with scenarios {
   (char, code) = each(('\u{a0}', "U+00A0"), ('\u{200b}', "U+200B"))
   with_tool(() => {
