@@ -54,6 +54,8 @@
 - The first such pair is reported at the heading of the layout that's compiled, since the pair's own
   line may be right for the parent that has it.
 - Only `compile` warns of a missing pair or twin. A pair counts in either order, so `pair İ i` will do.
+- In the warning of a missing pair, a small letter is one in Unicode's category Ll, so ⓐ isn't one. Its
+  capital is Unicode's simple uppercase, so ß has none. The lines are in order of the small letters' codes.
 - A dead key is the same in a twin, even `dead:i`, since caps lock doesn't change it. Sequences with no
   twin are named in the order in which `decompile` prints them.
 - Of two ways with as many keystrokes, the one with fewer modifiers is preferred. So within a sequence,

@@ -87,7 +87,9 @@ A source is UTF-8 text with one or more layouts. Spaces separate its words.
 - A layout that requires ı or İ is refused if, after inheritance, a pair joins a dotted i (i, İ) with
   a dotless one (ı, I). Any other layout may have such a pair, as German does.
 - If it requires ı or İ and only lacks `pair i İ` or `pair ı I`, it compiles with a warning.
-- If it requires ı or İ, it's also warned of each sequence, after inheritance, that has no twin. A twin
+- Next, any layout is warned of each other small letter that keys carry along with its one-character
+  Unicode capital, if neither is in any pair. Any keys and levels count, but dead keys don't.
+- Last, one that requires ı or İ is warned of each sequence, after inheritance, that has no twin. A twin
   has the same symbols, with every i and İ exchanged, and every ı and I. What it types doesn't matter.
 - If no sequence fits, the accent is typed as it looks, and then the key acts as usual: `^x`.
 - A way types its character alone, and leaves caps lock off. The shortest has the fewest keystrokes.
@@ -170,7 +172,7 @@ appears because the next key doesn't fit it, as the ^ of `^x` does, doesn't coun
 seen is refused (tried with every character), that a decompiled table compiles to the same bytes,
 that damage changes the checksum, that a failed write leaves the old table, that a source isn't
 written over, that a message names the right layout and line, that very long input doesn't hang it,
-the warning about a missing pair of i, the shipped layouts, and how the commands pass on their
+the warnings about missing pairs, the shipped layouts, and how the commands pass on their
 arguments and what they print. Typing, ways and inheritance are also tested on random layouts,
 against plain versions in src/model.tests and src/families.tests.
 

@@ -15,6 +15,11 @@ pair ö Ö
 pair ş Ş
 pair ü Ü
 
+// Q and F type these by sequences, but a school may put them on keys.
+pair â Â
+pair î Î
+pair û Û
+
 // The capital of i is İ, so that is what an accent meets under caps lock.
 sequence dead:^ İ -> Î
 sequence dead:¨ İ -> Ï

@@ -165,6 +165,26 @@ pub fn Layout.missing_pairs(self) -> List<Pair> {
   turkish_pairs.filter(pair => @pairs.swapped(pair.small) != pair.capital)
 }
 
+// Returns each other small letter that's on a key, as its capital is, with neither of them in a
+// pair.
+pub fn Layout.unpaired_letters(self) -> List<Pair> {
+  var unpaired = Set<Char>()
+  for levels in @tables.keys {
+    for level in levels {
+      symbol = level else continue
+      if not symbol.is_dead and @pairs.swapped(symbol.char) == symbol.char {
+        unpaired.add(symbol.char)
+      }
+    }
+  }
+
+  unpaired.keys().sorted().filter_map(small => {
+    if unicode.category(small) is not :lowercase_letter or small is 'i' | 'ı' { return none }
+    capital = unicode.upper_char(small)
+    if capital != small and unpaired.has(capital) { Pair { small, capital } } else { none }
+  })
+}
+
 // The symbols with i and İ exchanged, and ı and I. A dead key stays, as it does under caps lock.
 spec fn exchanged(pressed: [Symbol]) -> [Symbol] {
   pressed.map(symbol => match (symbol.char, symbol.is_dead) {

@@ -134,6 +134,10 @@ fn warn_about_caps_lock(layout: Layout) {
     warn("layout {name} lacks {missing.join(" and ")}, which caps lock needs")
   }
 
+  for pair in layout.unpaired_letters() {
+    warn("layout {name} lacks `{pair.spelled()}`, which caps lock needs")
+  }
+
   for sequence in layout.sequences_without_twins() {
     present = symbols.spell_symbols(sequence.symbols)
     absent = symbols.spell_symbols(twin_of(sequence.symbols))

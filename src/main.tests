@@ -556,6 +556,19 @@ test "just the letters that caps lock would miss are named, in order of code" (s
   })
 }
 
+test "the warning about i comes first, then other pairs, then twins" with scenarios {
+  with_tool(() => {
+    write_file(
+      "a",
+      "layout mine\nsequence dead:^ i -> î\nkey D01 b B a A\nkey D02 i İ ı I\nrequire ı",
+    )
+    missing = ["`pair i İ` and `pair ı I`", "`pair a A`", "`pair b B`"]
+    stderr = missing.map(lines => lacking("mine", lines).stderr).join("")
+      + twin_warning("mine", "dead:^ i", "dead:^ İ")
+    expect run_command("compile a -o out") == CommandResult { stderr }
+  })
+}
+
 test "the shipped layouts pair every letter that they require" with scenarios {
   arrangement = each("q", "f")
   with_tool(() => {
@@ -588,7 +601,7 @@ test "comments, tabs, codes, a byte-order mark and combining accents are read" w
   ]
   with_tool(() => {
     write_file("a", lines.join("\n"))
-    expect run_command("compile a -o out") == CommandResult {}
+    expect run_command("compile a -o out") == lacking("school", "`pair ş Ş`")
     expect run_command("ways out") == CommandResult { stdout: "U+00A0\taltgr+space\nş\tC10\n" }
   })
 }
