@@ -583,12 +583,39 @@ test "the shipped layouts pair every letter that they require" with scenarios {
 }
 
 test "a character that can't be seen is refused, and doesn't shift a key's levels" with scenarios {
-  (char, code) = each(('\u{a0}', "U+00A0"), ('\u{200b}', "U+200B"))
+  (char, code) = each(
+    ('\u{a0}', "U+00A0"),
+    ('\u{200b}', "U+200B"),
+    ('\u{2800}', "U+2800"),
+    ('\u{fffc}', "U+FFFC"),
+    ('\u{1d159}', "U+1D159"),
+  )
   with_tool(() => {
     write_file("mine", "layout mine extends turkish-q\nrequire ə\nkey C03 same same {char} ə\n")
     expect run_command("compile {turkish} mine -l mine -o out")
       == failure(1, "mine:3: {code} can't be seen: remove it, or write it as its code")
     expect read_file_bytes("out") is none
+  })
+}
+
+test "a table that has blank symbols loads, and they're printed as their codes" with scenarios {
+  text = """
+    layout base
+
+    require U+2800 U+FFFC U+1D159
+
+    key space U+0020 U+2800 U+FFFC U+1D159
+    """
+  rows = ["U+2800\tshift+space", "U+FFFC\taltgr+space", "U+1D159\tshift+altgr+space"]
+  with_tool(() => {
+    write_file("a", text)
+    expect run_command("compile a -o out") == CommandResult {}
+    expect run_command("ways out") == printing(rows)
+    expect run_command("decompile out") == printing([text])
+    expect run_command("lesson out --steps", input: "\u{2800}") == printing([rows[0], ""])
+    expect run_command("lesson out --only space", input: "\u{fffc}")
+      == refusing(["line 1, column 1: can't yet type U+FFFC, 1 in all"])
+    expect run_command("replay out shift+space") == printing(["\u{2800}"])
   })
 }
 
