@@ -102,16 +102,23 @@ fn unseen(line: Int, char: Char) -> Text {
   "a:{line}: U+{Int(char).hex(4).upper_ascii()} can't be seen: remove it, or write it as its code"
 }
 
-test "a character takes up a level only if it can be seen, or is a combining accent" {
+test "a character that can't be seen takes up no level, and is printed as its code" {
   set_time_limit(120s)
   for code in 0..0x110000 {
     char = Char.of(u32(code)) else continue
     if " \t\n\r\u{b}\u{c}\u{85}\u{2028}\u{2029}".char_list().has(char) { continue }
 
     // Separators, controls, formats, and private and unassigned codes leave no mark of their own.
+    // Nor do three symbols, which no property of Unicode sets apart.
     kind = unicode.category(char).label
+    is_blank = kind.starts_with("Z")
+      or kind.starts_with("C")
+      or unicode.is_default_ignorable(char)
+      or code is 0x2800 | 0xfffc | 0x1d159
+    expect symbols.spell_char(char).starts_with("U+") == (is_blank or kind.starts_with("M"))
+
     line = "key D01 {char} a"
-    if kind.starts_with("Z") or kind.starts_with("C") or unicode.is_default_ignorable(char) {
+    if is_blank {
       expect complaint("layout a\n{line}") == unseen(2, char)
     } else {
       expect changes(line)
