@@ -79,6 +79,9 @@ A source is UTF-8 text with one or more layouts. Spaces separate its words.
 
 - Any character can be written as its code, as a space has to be: `U+0020`. Outside a comment, so does
   any other that can't be seen, such as a no-break or zero-width space, or the source is refused.
+- These count as characters that can't be seen: Unicode's other spaces and separators, its controls and
+  format characters, private and unassigned codes, those that it calls default ignorable, and the blanks
+  U+2800, U+FFFC and U+1D159. A font may draw others blank too, and those aren't refused.
 - A level that's `same` or left off is inherited, and one that's `none` carries nothing.
 - A pair replaces any inherited pair that has one of its letters, and a sequence replaces an inherited
   one with the same symbols. Required characters only add up.

@@ -31,10 +31,13 @@ pub fn spell_symbols(symbols: [Symbol]) -> Text {
 
 pub fn spell_chars(chars: [Char]) -> Text { chars.map(spell_char).join(" ") }
 
+// Unicode calls these printable: the Braille blank, the object replacement and the null notehead.
+const blank_symbols = ['\u{2800}', '\u{fffc}', '\u{1d159}']
+
 // It leaves no mark of its own, and isn't the ordinary space. A combining accent does leave one.
 pub fn is_unseen(char: Char) -> Bool {
   if char is ' '..='~' { return false }  // Most of a source is ASCII, which needs no lookup.
-  not unicode.is_printable(char) or unicode.is_default_ignorable(char)
+  not unicode.is_printable(char) or unicode.is_default_ignorable(char) or blank_symbols.has(char)
 }
 
 // It combines with the character before it, as an accent does.
