@@ -705,6 +705,18 @@ test "a lesson may have a byte-order mark, CR LF and combining accents" with sce
   })
 }
 
+test "a lesson reads a letter's two accents in either order, as one column" with scenarios {
+  base = "layout base\nkey D01 r\u{304}\u{323}\nkey D04 r R\nkey C01 a A â\npair a A\npair r R"
+  with_tool(() => {
+    write_file("a", "{base}\nlayout school extends base\nkey C02 Â")
+    expect run_command("compile a -o out") == lacking("school", "`pair â Â`")
+    expect run_command("lesson out --steps", input: "r\u{304}\u{323}ar\u{323}\u{304}r\n")
+      == printing(["ṝ\tD01", "a\tC01", "ṝ\tD01", "r\tD04", ""])
+    expect run_command("lesson out", input: "r\u{304}\u{323}x")
+      == refusing(["line 1, column 2: can't type x (U+0078), 1 in all"])
+  })
+}
+
 test "a lesson uses only the keys that are listed" with scenarios {
   with_school(() => {
     expect run_command("lesson a.klay --only c01-C11,space,CAPS", input: "Kaş al\nİKİ\n")
