@@ -22,6 +22,8 @@ test "a base and its combining accents are the one letter" {
 
 test "an accent that makes no letter with what's before it stays a character of its own" {
   expect lines_of("e\u{323}\u{301}") == ["\u{1eb9}\u{301}"]
+  expect lines_of("e\u{301}\u{323}") == ["é\u{323}"]
+  expect lines_of("r\u{304}\u{323}\u{301}") == ["r\u{304}\u{323}\u{301}"]
   expect lines_of("a\n\u{302}") == ["a", "\u{302}"]
 }
 
@@ -45,5 +47,33 @@ test "every accented letter is read from its parts as a source reads it" {
     parts = unicode.nfd("{Char.of(u32(code)) else continue}")
     if not parts.char_list()[1..].all(symbols.is_mark) or parts.char_count() == 1 { continue }
     if symbols.parse_char(parts) is some(letter) { expect read_lines(parts) == [[letter]] }
+  }
+}
+
+// Returns each way to save a base with these accents: in any order, with the first few composed.
+fn spellings(base: Str, accents: [Char]) -> List<Text> {
+  if accents.is_empty() { return [base] }
+
+  var found = List<Text>()
+  for at, accent in accents {
+    longer = "{base}{accent}"
+    others = accents[..at] + accents[at + 1..]
+    found += spellings(longer, others) + spellings(unicode.nfc(longer), others)
+  }
+
+  found
+}
+
+test "however its accents are ordered or composed, a source's letter is that letter in a lesson" {
+  set_time_limit(120s)
+  for code in 0xc0..0x110000 {
+    parts = unicode.nfd("{Char.of(u32(code)) else continue}").char_list()
+    if parts.size == 1 or not parts[1..].all(symbols.is_mark) { continue }
+
+    for word in spellings("{parts[0]}", parts[1..]) {
+      letter = symbols.parse_char(word) else continue
+      expect read_lines("{word}\nx{word} {word}\u{fe0f}")
+        == [[letter], ['x', letter, ' ', letter, '\u{fe0f}']]
+    }
   }
 }
