@@ -26,6 +26,7 @@
 12. `--quick` leaves out nothing but presses of the space bar, and adds or moves no keystroke.
 13. `compile` never destroys a file's contents unless they begin as a compiled table does.
 14. A layout that requires ı or İ never compiles silently with a sequence that has no twin.
+15. A base and accents that are one letter in a source are that letter in a lesson.
 
 ## Other rules
 - For `ways`, shortest means the fewest keystrokes, where a key with its modifiers held is one and each
@@ -79,9 +80,9 @@
 - In a lesson's text, a character that Unicode would only replace with another, such as the ohm sign
   with omega, stays as it is, and so do Hangul jamo. A CR with no LF after it, and a byte-order mark
   anywhere but at the start, are characters to type.
-- In a lesson's text, each accent joins the character before it if Unicode has one character for the
-  two, and otherwise stays a character of its own. So e, U+0323, U+0301 is read as ẹ and U+0301,
-  whether it was saved composed or not.
+- Where a base and all its accents aren't one letter in a lesson's text, each accent joins the character
+  before it if Unicode has one character for the two, and otherwise stays a character of its own. So e,
+  U+0323, U+0301 is read as ẹ and U+0301, whether it was saved composed or not.
 - A text with nothing in it has no lines, so `lesson` prints nothing.
 - `--only` takes no spaces around its items. A range may be one key long, as `C01-C01` is, and the space
   bar is a row of its own. A level with shift and AltGr needs both words.

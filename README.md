@@ -37,7 +37,8 @@ A keystroke is `D01`, `shift+D01`, `altgr+D01`, `shift+altgr+D01`, or `caps` for
 ## Lessons
 `lesson TABLE [FILE] [--only KEYS] [--steps] [--quick]` prints a line of keystrokes for each line of the
 file, or of standard input. The text has to be UTF-8, or it exits with 2. Its lines end with LF or CR LF,
-a byte-order mark at its start is skipped, and a base with combining accents is the one composed letter.
+a byte-order mark at its start is skipped, and a base with combining accents is the one composed letter,
+and one column, wherever a source would read them as one.
 
 Each line starts and ends with caps lock off. Each character, required or not, is typed by one ordinary
 key or one whole sequence, so on Q, `^x` needs the space bar after the accent. These choose in turn:
