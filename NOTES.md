@@ -1,10 +1,7 @@
 # Notes
 
 ## Open questions
-- Should `--quick` keep the space bar where going straight on would type something else? The ticket
-  leaves it out after every lone accent, but then on Q `2^a` comes out as `2â`, `^ 2` loses its space,
-  and the ^ of `x^` is still waiting when the line ends. That breaks rule 9, so for now just those
-  presses stay.
+None.
 
 ## Rules that must always hold
 1. Caps lock changes a letter only into its partner in the layout's own pairs, so i never becomes I
@@ -45,15 +42,19 @@
   codes, as in `aU+3164b`, which is how `decompile` writes them. No other code is read in a name.
 - A source's lines end with LF or CR LF. Any other line break within a line is refused, even in a
   comment, where it would hide what looks like the next line. A key can carry one by its code.
+- `#` doesn't begin a comment, so `key D03 e E # e` puts # on a key, with no warning.
 - One layout can't give the same key, the same sequence or a pair for the same letter twice, and two
   layouts can't have the same name. Removing a sequence that wasn't inherited is refused too.
 - Only the first mistake in the sources is reported, but every missing letter is named.
+- Without `--layout`, a misspelled parent may only get the message that asks for that option.
 - Every source has to be well formed, but only the layout that's compiled has to type its alphabet,
   keep the two kinds of i apart and be free of clashing sequences, so a parent may be incomplete.
 - A layout that requires ı or İ, itself or through an ancestor, is refused if a pair that's left after
   inheritance joins a dotted i with a dotless one. One that requires neither may, with no warning.
 - The first such pair is reported at the heading of the layout that's compiled, since the pair's own
   line may be right for the parent that has it.
+- A pair that joins i with any other letter, even the Greek capital iota, isn't refused. A layout that
+  requires ı or İ just gets the warning of a missing pair.
 - Only `compile` warns of a missing pair or twin. A pair counts in either order, so `pair İ i` will do.
 - In the warning of a missing pair, a small letter is one in Unicode's category Ll, so ⓐ isn't one. Its
   capital is Unicode's simple uppercase, so ß has none. The lines are in order of the small letters' codes.
@@ -65,6 +66,7 @@
   typed as it looks, as in `^I`. In latin, it's I that takes the accent.
 - A key that carries nothing at a level does nothing, and a waiting accent goes on waiting.
 - An accent that's still waiting at the end of a replayed line isn't typed, and gets a warning.
+- The arguments of `replay` are one line of keystrokes, even if one has a line break in it.
 - A replay stops at the first line that has a word that isn't a keystroke. Earlier lines are printed.
 - `replay` prints exactly what's typed, even a control character. `ways`, `decompile` and `lesson` print
   a character that can't be seen as its code.
@@ -81,15 +83,19 @@
   with omega, stays as it is, and so do Hangul jamo. A CR with no LF after it, and a byte-order mark
   anywhere but at the start, are characters to type.
 - Where a base and all its accents aren't one letter in a lesson's text, each accent joins the character
-  before it if Unicode has one character for the two, and otherwise stays a character of its own. So e,
-  U+0323, U+0301 is read as ẹ and U+0301, whether it was saved composed or not.
+  before it if Unicode composes the two, and otherwise stays a character of its own. So e, U+0323, U+0301
+  is read as ẹ and U+0301, whether it was saved composed or not. A letter that Unicode excludes from
+  composing isn't made, so U+0915, U+093C isn't read as U+0958.
 - A text with nothing in it has no lines, so `lesson` prints nothing.
 - `--only` takes no spaces around its items. A range may be one key long, as `C01-C01` is, and the space
   bar is a row of its own. A level with shift and AltGr needs both words.
 - If `--only` is given twice, the last list counts.
 - `--quick` chooses the keystrokes, and refuses a text, just as `lesson` does without it. Then it leaves
   out the space bar after each lone accent, unless rule 9 needs it.
+- `--quick` may be slow on a layout that has a sequence of thousands of dead keys.
 - A lone accent is a dead key and then the space bar, at any level, which together type the accent as
   it looks. So `--quick` keeps a space bar that gives another character, as in `dead:´ U+0020 -> '`, or
   is part of a longer sequence. It also keeps any other key that carries a space.
-- If `--quick` could leave out either of two presses but not both, it leaves out the earlier one.
+- `--quick` tries the presses from the start of the line, and leaves one out if the keyboard is just as it
+  would have been once that accent is typed. So of two that can't both go, it usually leaves out the
+  earlier. It may be the later if the space bar is itself the dead key, which only `--steps` shows.

@@ -1,4 +1,6 @@
 # Reviews
+The ticket in b899ec9 answers every point of the two reviews below, and their one bug is fixed. NOTES.md and
+README.md have the rules that came of them.
 
 ## 2027-01-07, at 59f03fe
 **No bug found.**
