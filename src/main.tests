@@ -19,13 +19,47 @@ fn with_tool(scene: fn()) {
   })
 }
 
+// The same, once `text` has been saved as a.layout and compiled to a.klay with no warning.
+fn with_compiled(text: Str, scene: fn()) {
+  with_tool(() => {
+    write_file("a.layout", text)
+    expect run_command("compile a.layout -o a.klay") == CommandResult {}
+    scene()
+  })
+}
+
+// Compiles a shipped arrangement, "q" or "f", to q.klay or f.klay.
+fn compile_turkish(arrangement: Str) {
+  expect run_command("compile {turkish} --layout turkish-{arrangement} -o {arrangement}.klay")
+    == CommandResult {}
+}
+
+fn turkish_tables(arrangement: Str) -> layout.Tables {
+  compiled.decode(read_file_bytes("{arrangement}.klay") else panic("it has been compiled"))
+}
+
+// Each of these four is all that a command gives: its exit code, and both of its streams.
+fn printing(lines: [Text]) -> CommandResult { CommandResult { stdout: text_of(lines) } }
+
+fn warning(messages: [Text]) -> CommandResult {
+  CommandResult { stderr: text_of(messages.map(message => "keylay: warning: {message}")) }
+}
+
+fn refusing(lines: [Text]) -> CommandResult {
+  CommandResult { exit_code: 1, stderr: text_of(lines) }
+}
+
 fn failure(exit_code: Int, message: Str) -> CommandResult {
   CommandResult { exit_code, stderr: "keylay: {message}\n" }
 }
 
-fn compile_turkish(arrangement: Str) {
-  expect run_command("compile {turkish} --layout turkish-{arrangement} -o {arrangement}.klay")
-    == CommandResult {}
+fn text_of(lines: [Text]) -> Text { lines.map(line => "{line}\n").join("") }
+
+// These two are messages for `warning`.
+fn no_pair(name: Str, lines: Str) -> Text { "layout {name} lacks {lines}, which caps lock needs" }
+
+fn no_twin(name: Str, present: Str, absent: Str) -> Text {
+  "layout {name} has a sequence for `{present}` but none for `{absent}`"
 }
 
 test "both Turkish arrangements compile, to about a kilobyte or less" with scenarios {
@@ -103,7 +137,7 @@ test "a layout's name may be saved or asked for with combining accents" with sce
   with_tool(() => {
     write_file("mine", "layout {saved}\nlayout other")
     expect run_command("compile mine -l {asked_for} -o out") == CommandResult {}
-    expect run_command("decompile out") == CommandResult { stdout: "layout türkçe\n" }
+    expect run_command("decompile out") == printing(["layout türkçe"])
   })
 }
 
@@ -111,7 +145,7 @@ test "a name's letter that can't be seen is decompiled, and read, as its code" w
   asked_for = each("UU+3164A", "U\u{3164}A")
   with_tool(() => {
     write_file("in", compiled.encode(layout.Tables { name: "U\u{3164}A" }))
-    expect run_command("decompile in") == CommandResult { stdout: "layout UU+3164A\n" }
+    expect run_command("decompile in") == printing(["layout UU+3164A"])
 
     write_file("flat", "layout UU+3164A\nlayout other extends UU+3164A")
     expect run_command("compile flat -l {asked_for} -o again") == CommandResult {}
@@ -186,10 +220,8 @@ test "the same keys type different words in the two arrangements" with scenarios
   with_tool(() => {
     compile_turkish("q")
     compile_turkish("f")
-    expect run_command("replay q.klay D01 D02 D03 D04 D05 D06")
-      == CommandResult { stdout: "qwerty\n" }
-    expect run_command("replay f.klay D01 D02 D03 D04 D05 D06")
-      == CommandResult { stdout: "fgğıod\n" }
+    expect run_command("replay q.klay D01 D02 D03 D04 D05 D06") == printing(["qwerty"])
+    expect run_command("replay f.klay D01 D02 D03 D04 D05 D06") == printing(["fgğıod"])
   })
 }
 
@@ -199,7 +231,7 @@ test "caps lock keeps the dots right in both arrangements" with scenarios {
   with_tool(() => {
     compile_turkish(arrangement)
     expect run_command("replay {arrangement}.klay {both} space caps {both} shift+E03 {dotted}")
-      == CommandResult { stdout: "ıiIİ IİıiÎ\n" }
+      == printing(["ıiIİ IİıiÎ"])
   })
 }
 
@@ -207,8 +239,8 @@ test "each line of standard input is replayed from a keyboard at rest" with scen
   with_tool(() => {
     compile_turkish("q")
     expect run_command("replay q.klay", input: "caps C01 shift+E03\r\n\nC01") == CommandResult {
+      ..warning(["line 1: dead:^ is still waiting for a key"]),
       stdout: "A\n\na\n",
-      stderr: "keylay: warning: line 1: dead:^ is still waiting for a key\n",
     }
   })
 }
@@ -229,8 +261,7 @@ test "the ways that are printed, joined up, type the whole alphabet" with scenar
     compile_turkish(arrangement)
     printed = run_command("ways {arrangement}.klay").stdout
     keystrokes = printed.lines().map(line => line.split('\t').list()[1]).join(" ")
-    expect run_command("replay {arrangement}.klay", input: keystrokes)
-      == CommandResult { stdout: "{alphabet}\n" }
+    expect run_command("replay {arrangement}.klay", input: keystrokes) == printing(["{alphabet}"])
   })
 }
 
@@ -243,7 +274,7 @@ test "under caps lock, the small letters' ways type the Turkish capitals" with s
     rows = printed.lines().map(line => line.split('\t').list())
     keystrokes = rows.filter(row => small.contains(row[0])).map(row => row[1]).join(" ")
     expect run_command("replay {arrangement}.klay caps {keystrokes}")
-      == CommandResult { stdout: "ABCÇDEFGĞHIİJKLMNOÖPRSŞTUÜVYZÂÎÛ\n" }
+      == printing(["ABCÇDEFGĞHIİJKLMNOÖPRSŞTUÜVYZÂÎÛ"])
   })
 }
 
@@ -253,10 +284,10 @@ test "a way is printed beside its character" with scenarios {
       "mine",
       "layout mine\nkey D01 i dead:^ U+0020\npair i İ\nsequence dead:^ i -> î\nrequire î İ U+0020",
     )
-    stderr = lacking("mine", "`pair ı I`").stderr + twin_warning("mine", "dead:^ i", "dead:^ İ")
-    expect run_command("compile mine -o out") == CommandResult { stderr }
+    expect run_command("compile mine -o out")
+      == warning([no_pair("mine", "`pair ı I`"), no_twin("mine", "dead:^ i", "dead:^ İ")])
     expect run_command("ways out")
-      == CommandResult { stdout: "î\tshift+D01 D01\nİ\tcaps D01 caps\nU+0020\taltgr+D01\n" }
+      == printing(["î\tshift+D01 D01", "İ\tcaps D01 caps", "U+0020\taltgr+D01"])
   })
 }
 
@@ -307,7 +338,7 @@ test "a dotted i may be paired with a dotless one only if neither ı nor İ is r
     write_file("mine", "layout mine\nkey D01 i I ı İ\n{lines}")
     if refused_pair.is_empty() {
       expect run_command("compile mine -o out") == CommandResult {}
-      expect run_command("replay out caps D01") == CommandResult { stdout: "{typed}\n" }
+      expect run_command("replay out caps D01") == printing(["{typed}"])
     } else {
       expect run_command("compile mine -o out")
         == failure(1, "mine:1: layout mine has `pair {refused_pair}`, but {turkish_needs}")
@@ -353,13 +384,8 @@ test "a layout that requires neither ı nor İ may pair i with I" with scenarios
   with_tool(() => {
     write_file("a", "layout german\nrequire i I\nkey D08 i I ı İ\npair i I\n")
     expect run_command("compile a -o out") == CommandResult {}
-    expect run_command("replay out D08 caps D08 altgr+D08 shift+altgr+D08")
-      == CommandResult { stdout: "iIıİ\n" }
+    expect run_command("replay out D08 caps D08 altgr+D08 shift+altgr+D08") == printing(["iIıİ"])
   })
-}
-
-fn lacking(name: Str, lines: Str) -> CommandResult {
-  CommandResult { stderr: "keylay: warning: layout {name} lacks {lines}, which caps lock needs\n" }
 }
 
 test "a layout that requires ı or İ is warned of each Turkish pair that it lacks" with scenarios {
@@ -374,8 +400,8 @@ test "a layout that requires ı or İ is warned of each Turkish pair that it lac
       "a",
       "layout base\n{keys}\npair i I\nlayout school extends base\nrequire i İ ı I\n{own}",
     )
-    expect run_command("compile a -o out") == lacking("school", missing)
-    expect run_command("replay out C11 D08") == CommandResult { stdout: "iı\n" }
+    expect run_command("compile a -o out") == warning([no_pair("school", missing)])
+    expect run_command("replay out C11 D08") == printing(["iı"])
   })
 }
 
@@ -411,7 +437,7 @@ test "Î is taught from the i key, and an accent and then I is typed as it looks
     compile_turkish(arrangement)
     expect run_command("ways {arrangement}.klay").stdout.contains("\nÎ\tshift+E03 shift+{dotted}\n")
     expect run_command("replay {arrangement}.klay shift+E03 {dotless} caps shift+E03 {dotless}")
-      == CommandResult { stdout: "^ı^I\n" }
+      == printing(["^ı^I"])
   })
 }
 
@@ -420,8 +446,7 @@ test "in the shipped layouts, caps lock gives the Turkish capital of whatever an
   arrangement = each("q", "f")
   with_tool(() => {
     compile_turkish(arrangement)
-    file = read_file_bytes("{arrangement}.klay") else panic("it was just compiled")
-    tables = compiled.decode(file)
+    tables = turkish_tables(arrangement)
     var dead_keys = List<Text>(), letter_keys = List<Text>()
     for position, levels in tables.keys {
       for level in keys.Level.all {
@@ -440,23 +465,19 @@ test "in the shipped layouts, caps lock gives the Turkish capital of whatever an
   })
 }
 
-fn twin_warning(name: Str, present: Str, absent: Str) -> Text {
-  "keylay: warning: layout {name} has a sequence for `{present}` but none for `{absent}`\n"
-}
-
 test "a Turkish layout that keeps latin's sequences for i and I is warned of each" with scenarios {
   with_tool(() => {
     text = read_file("turkish.layout") else panic("it's shipped")
     kept = text.lines().filter(line => not line.starts_with("sequence"))
     write_file("turkish.layout", kept.join("\n"))
 
-    var stderr = ""
+    var messages = List<Text>()
     for accent in "^¨´`".chars {
-      stderr.add(twin_warning("turkish-q", "dead:{accent} i", "dead:{accent} İ"))
-      stderr.add(twin_warning("turkish-q", "dead:{accent} I", "dead:{accent} ı"))
+      messages.push(no_twin("turkish-q", "dead:{accent} i", "dead:{accent} İ"))
+      messages.push(no_twin("turkish-q", "dead:{accent} I", "dead:{accent} ı"))
     }
 
-    expect run_command("compile {turkish} -l turkish-q -o out") == CommandResult { stderr }
+    expect run_command("compile {turkish} -l turkish-q -o out") == warning(messages)
     expect run_command("replay out caps B07 C11 C09 C09 shift+E03 C11") == printing(["MİLL^İ"])
   })
 }
@@ -475,13 +496,13 @@ test "a sequence's twin may come from another generation" with scenarios {
     pair i İ
     pair ı I
     """
-  dotted = twin_warning("school", "dead:^ i", "dead:^ İ")
-  dotless = twin_warning("school", "dead:^ I", "dead:^ ı")
+  dotted = no_twin("school", "dead:^ i", "dead:^ İ")
+  dotless = no_twin("school", "dead:^ I", "dead:^ ı")
   with_tool(() => {
     write_file("a", text)
-    expect run_command("compile a -o out") == CommandResult { stderr: dotted + dotless }
+    expect run_command("compile a -o out") == warning([dotted, dotless])
     write_file("a", "{text}\nsequence dead:^ İ -> Î")
-    expect run_command("compile a -o out") == CommandResult { stderr: dotless }
+    expect run_command("compile a -o out") == warning([dotless])
   })
 }
 
@@ -494,15 +515,16 @@ test "if ı or İ is required, just the sequences with no twin are named" (seed:
   }
 
   required = ['ı', 'İ', 'i'][rng.below(3)]
-  var text = "layout mine\nkey D01 i İ ı I\npair i İ\npair ı I\nrequire {required}\n", stderr = ""
+  var text = "layout mine\nkey D01 i İ ı I\npair i İ\npair ı I\nrequire {required}\n"
+  var messages = List<Text>()
   for pressed, twin in twins {
     text.add("sequence {pressed} -> {rng.below(10)}\n")
-    if required != 'i' and not twins.has(twin) { stderr.add(twin_warning("mine", pressed, twin)) }
+    if required != 'i' and not twins.has(twin) { messages.push(no_twin("mine", pressed, twin)) }
   }
 
   with_tool(() => {
     write_file("mine", text)
-    expect run_command("compile mine -o out") == CommandResult { stderr }
+    expect run_command("compile mine -o out") == warning(messages)
   })
 }
 
@@ -520,7 +542,7 @@ test "in a child of Q or F, caps lock acts on a key that carries â, î or û" w
 test "a letter and its capital that are on keys, but in no pair, get a warning" with scenarios {
   with_tool(() => {
     write_file("a", "layout base\nkey C01 a A â\npair a A\nlayout school extends base\nkey C02 Â")
-    expect run_command("compile a -o out") == lacking("school", "`pair â Â`")
+    expect run_command("compile a -o out") == warning([no_pair("school", "`pair â Â`")])
     expect run_command("replay out caps C01 altgr+C01") == printing(["Aâ"])
   })
 }
@@ -542,16 +564,16 @@ test "just the letters that caps lock would miss are named, in order of code" (s
     tables.pairs.push(pairs.Pair { small: unpaired.remove(0), capital: unpaired.remove(0) })
   }
 
-  var stderr = ""
+  var messages = List<Text>()
   for (small, capital) in capitals {
     if [small, capital].all(char => carried.has(char) and unpaired.has(char)) {
-      stderr.add(lacking("test", "`pair {small} {capital}`").stderr)
+      messages.push(no_pair("test", "`pair {small} {capital}`"))
     }
   }
 
   with_tool(() => {
     write_file("a", decompile.to_source(tables))
-    expect run_command("compile a -o out") == CommandResult { stderr }
+    expect run_command("compile a -o out") == warning(messages)
     expect read_file_bytes("out") == compiled.encode(tables)
   })
 }
@@ -562,10 +584,12 @@ test "the warning about i comes first, then other pairs, then twins" with scenar
       "a",
       "layout mine\nsequence dead:^ i -> î\nkey D01 b B a A\nkey D02 i İ ı I\nrequire ı",
     )
-    missing = ["`pair i İ` and `pair ı I`", "`pair a A`", "`pair b B`"]
-    stderr = missing.map(lines => lacking("mine", lines).stderr).join("")
-      + twin_warning("mine", "dead:^ i", "dead:^ İ")
-    expect run_command("compile a -o out") == CommandResult { stderr }
+    expect run_command("compile a -o out") == warning([
+      no_pair("mine", "`pair i İ` and `pair ı I`"),
+      no_pair("mine", "`pair a A`"),
+      no_pair("mine", "`pair b B`"),
+      no_twin("mine", "dead:^ i", "dead:^ İ"),
+    ])
   })
 }
 
@@ -573,8 +597,7 @@ test "the shipped layouts pair every letter that they require" with scenarios {
   arrangement = each("q", "f")
   with_tool(() => {
     compile_turkish(arrangement)
-    file = read_file_bytes("{arrangement}.klay") else panic("it was just compiled")
-    tables = compiled.decode(file)
+    tables = turkish_tables(arrangement)
     for small in tables.required.filter(unicode.is_lower) {
       capital = if small == 'i' { 'İ' } else { unicode.upper_char(small) }
       expect tables.pairs.has(pairs.Pair { small, capital })
@@ -606,7 +629,7 @@ test "a table that has blank symbols loads, and they're printed as their codes" 
 
     key space U+0020 U+2800 U+FFFC U+1D159
     """
-  rows = ["U+2800\tshift+space", "U+FFFC\taltgr+space", "U+1D159\tshift+altgr+space"]
+  rows: List<Text> = ["U+2800\tshift+space", "U+FFFC\taltgr+space", "U+1D159\tshift+altgr+space"]
   with_tool(() => {
     write_file("a", text)
     expect run_command("compile a -o out") == CommandResult {}
@@ -628,8 +651,8 @@ test "comments, tabs, codes, a byte-order mark and combining accents are read" w
   ]
   with_tool(() => {
     write_file("a", lines.join("\n"))
-    expect run_command("compile a -o out") == lacking("school", "`pair ş Ş`")
-    expect run_command("ways out") == CommandResult { stdout: "U+00A0\taltgr+space\nş\tC10\n" }
+    expect run_command("compile a -o out") == warning([no_pair("school", "`pair ş Ş`")])
+    expect run_command("ways out") == printing(["U+00A0\taltgr+space", "ş\tC10"])
   })
 }
 
@@ -663,22 +686,8 @@ const school = """
   sequence dead:^ A -> Â
   """
 
-fn with_school(scene: fn()) {
-  with_tool(() => {
-    write_file("a.layout", school)
-    expect run_command("compile a.layout -o a.klay") == CommandResult {}
-    scene()
-  })
-}
-
-fn printing(lines: [Str]) -> CommandResult { CommandResult { stdout: "{lines.join("\n")}\n" } }
-
-fn refusing(lines: [Str]) -> CommandResult {
-  CommandResult { exit_code: 1, stderr: "{lines.join("\n")}\n" }
-}
-
 test "a lesson has a line of keystrokes for each line of its text" with scenarios {
-  with_school(() => {
+  with_compiled(school, () => {
     expect run_command("lesson a.klay", input: "Ali\nAK\nILIK İKİ\n\nKAR da DAL!\nÂLÂ\n")
       == printing([
         "shift+C01 C09 C11",
@@ -694,7 +703,7 @@ test "a lesson has a line of keystrokes for each line of its text" with scenario
 
 test "a lesson may have a byte-order mark, CR LF and combining accents" with scenarios {
   text = "\u{feff}kas\u{327} ka\u{302}r\r\n^k > 3"
-  with_school(() => {
+  with_compiled(school, () => {
     write_file("text.txt", text)
     expected = printing([
       "C08 C01 C10 space C08 shift+E03 C01 D04",
@@ -709,7 +718,7 @@ test "a lesson reads a letter's two accents in either order, as one column" with
   base = "layout base\nkey D01 r\u{304}\u{323}\nkey D04 r R\nkey C01 a A â\npair a A\npair r R"
   with_tool(() => {
     write_file("a", "{base}\nlayout school extends base\nkey C02 Â")
-    expect run_command("compile a -o out") == lacking("school", "`pair â Â`")
+    expect run_command("compile a -o out") == warning([no_pair("school", "`pair â Â`")])
     expect run_command("lesson out --steps", input: "r\u{304}\u{323}ar\u{323}\u{304}r\n")
       == printing(["ṝ\tD01", "a\tC01", "ṝ\tD01", "r\tD04", ""])
     expect run_command("lesson out", input: "r\u{304}\u{323}x")
@@ -718,14 +727,14 @@ test "a lesson reads a letter's two accents in either order, as one column" with
 }
 
 test "a lesson uses only the keys that are listed" with scenarios {
-  with_school(() => {
+  with_compiled(school, () => {
     expect run_command("lesson a.klay --only c01-C11,space,CAPS", input: "Kaş al\nİKİ\n")
       == printing(["caps C08 caps C01 C10 space C01 C09", "caps C11 C08 C11 caps"])
   })
 }
 
 test "each character that can't be typed is named once, and no line is printed" with scenarios {
-  with_school(() => {
+  with_compiled(school, () => {
     expect run_command("lesson a.klay", input: "kar\nKas\u{327}’a\tAli’dir\n") == refusing([
       "line 2, column 4: can't type ’ (U+2019), 2 in all",
       "line 2, column 6: can't type U+0009, 1 in all",
@@ -741,7 +750,7 @@ test "each character that can't be typed is named once, and no line is printed" 
 }
 
 test "a character that needs a key that isn't listed can't yet be typed" with scenarios {
-  with_school(() => {
+  with_compiled(school, () => {
     expect run_command("lesson a.klay --only C01-C11,D04,E03,caps", input: "al\nkâr\n")
       == refusing(["line 2, column 2: can't yet type â (U+00E2), 1 in all"])
     expect run_command("lesson a.klay --only C01", input: "a xA\nxx ") == refusing([
@@ -753,7 +762,7 @@ test "a character that needs a key that isn't listed can't yet be typed" with sc
 }
 
 test "a wrong list of keys, or a text that can't be read, stops a lesson" with scenarios {
-  with_school(() => {
+  with_compiled(school, () => {
     expected = "isn't a key, a range within a row such as C01-C11, shift, altgr or caps"
     expect run_command("lesson a.klay --only C01-D04", input: "al\n")
       == failure(2, "--only: `C01-D04` {expected}")
@@ -782,10 +791,18 @@ test "a lesson types all 158 characters of Q, and its keystrokes replay as its t
 }
 
 test "a worksheet has a row for each character, and an empty one after each line" with scenarios {
-  with_school(() => {
-    expect run_command("lesson a.klay --steps", input: "ÂLİ a\n\nı\n") == CommandResult {
-      stdout: "Â\tshift+E03 caps C01\nL\tC09\nİ\tC11 caps\nU+0020\tspace\na\tC01\n\n\nı\tD08\n\n",
-    }
+  with_compiled(school, () => {
+    expect run_command("lesson a.klay --steps", input: "ÂLİ a\n\nı\n") == printing([
+      "Â\tshift+E03 caps C01",
+      "L\tC09",
+      "İ\tC11 caps",
+      "U+0020\tspace",
+      "a\tC01",
+      "",
+      "",
+      "ı\tD08",
+      "",
+    ])
 
     expect run_command("lesson a.klay --steps --only C01,caps", input: "aAaA")
       == printing(["a\tC01", "A\tcaps C01 caps", "a\tC01", "A\tcaps C01 caps", ""])
@@ -825,16 +842,8 @@ const maths = """
   sequence dead:^ A -> Â
   """
 
-fn with_maths(scene: fn()) {
-  with_tool(() => {
-    write_file("a.layout", maths)
-    expect run_command("compile a.layout -o a.klay") == CommandResult {}
-    scene()
-  })
-}
-
 test "a quick lesson goes straight on after a lone accent" with scenarios {
-  with_maths(() => {
+  with_compiled(maths, () => {
     expect run_command("lesson a.klay --quick", input: "x^2\n2^3 + 3^2\n~/ders\n") == printing([
       "B02 shift+E03 E02",
       "E02 shift+E03 E03 space shift+E04 space E03 shift+E03 E02",
@@ -848,7 +857,7 @@ test "a quick lesson goes straight on after a lone accent" with scenarios {
 
 test "a quick lesson keeps caps lock, the spaces between words and accented letters"
     with scenarios {
-  with_maths(() => {
+  with_compiled(maths, () => {
     expect run_command("lesson a.klay --quick", input: "kâr ~2^7\n\nal ek\n") == printing([
       "C08 shift+E03 C01 D04 space altgr+D12 E02 shift+E03 E07",
       "",
@@ -862,7 +871,7 @@ test "a quick lesson keeps caps lock, the spaces between words and accented lett
 }
 
 test "a quick worksheet has the same rows, less the space bars that are left out" with scenarios {
-  with_maths(() => {
+  with_compiled(maths, () => {
     expect run_command("lesson a.klay --quick --steps", input: "x^2\n~KAR â\n") == printing([
       "x\tB02", "^\tshift+E03", "2\tE02", "", "~\taltgr+D12", "K\tcaps C08", "A\tC01",
       "R\tD04 caps", "U+0020\tspace", "â\tshift+E03 C01", "",
@@ -875,7 +884,7 @@ test "a quick worksheet has the same rows, less the space bars that are left out
 }
 
 test "a quick lesson still needs the space bar to be listed" with scenarios {
-  with_maths(() => {
+  with_compiled(maths, () => {
     write_file("drill.txt", "x^2+x^3\r\n")
     expect run_command("lesson a.klay drill.txt --only E02-E04,B02,shift,space --quick")
       == printing(["B02 shift+E03 E02 shift+E04 B02 shift+E03 E03"])
@@ -947,10 +956,7 @@ const flattened = """
   """
 
 test "a table outlasts two faulty children, and then serves every command" with scenarios {
-  with_tool(() => {
-    write_file("a.layout", parent_and_child)
-    expect run_command("compile a.layout -o a.klay") == CommandResult {}
-
+  with_compiled(parent_and_child, () => {
     write_file("b.layout", "layout annex extends school\nkey D08 none none\nkey E03 same ^\n")
     expect run_command("compile a.layout b.layout -o a.klay")
       == failure(1, "layout annex can't type Î ı")
