@@ -5,70 +5,10 @@ import server/scenarios {
   CommandResult, check_all_or_nothing, check_concurrent, main_host, read_file, read_file_bytes,
   run_command, write_file,
 }
-import unicode
 import ./helpers { sequence, tables_of }
-
-const shipped: [(Str, [u8])] = embed "../layouts/"
-const turkish = "latin.layout turkish.layout turkish-q.layout turkish-f.layout"
-
-// Runs a test's commands on a machine that has the shipped layouts.
-fn with_tool(scene: fn()) {
-  scenarios.run(main, autostart: false, () => {
-    for (name, contents) in shipped { write_file(name, contents) }
-    scene()
-  })
-}
-
-// The same, once `text` has been saved as a.layout and compiled to a.klay with no warning.
-fn with_compiled(text: Str, scene: fn()) {
-  with_tool(() => {
-    write_file("a.layout", text)
-    expect run_command("compile a.layout -o a.klay") == CommandResult {}
-    scene()
-  })
-}
-
-// Compiles a shipped arrangement, "q" or "f", to q.klay or f.klay.
-fn compile_turkish(arrangement: Str) {
-  expect run_command("compile {turkish} --layout turkish-{arrangement} -o {arrangement}.klay")
-    == CommandResult {}
-}
-
-fn turkish_tables(arrangement: Str) -> layout.Tables {
-  compiled.decode(read_file_bytes("{arrangement}.klay") else panic("it has been compiled"))
-}
-
-// Each of these four is all that a command gives: its exit code, and both of its streams.
-fn printing(lines: [Text]) -> CommandResult { CommandResult { stdout: text_of(lines) } }
-
-fn warning(messages: [Text]) -> CommandResult {
-  CommandResult { stderr: text_of(messages.map(message => "keylay: warning: {message}")) }
-}
-
-fn refusing(lines: [Text]) -> CommandResult {
-  CommandResult { exit_code: 1, stderr: text_of(lines) }
-}
-
-fn failure(exit_code: Int, message: Str) -> CommandResult {
-  CommandResult { exit_code, stderr: "keylay: {message}\n" }
-}
-
-fn text_of(lines: [Text]) -> Text { lines.map(line => "{line}\n").join("") }
-
-// These two are messages for `warning`.
-fn no_pair(name: Str, lines: Str) -> Text { "layout {name} lacks {lines}, which caps lock needs" }
-
-fn no_twin(name: Str, present: Str, absent: Str) -> Text {
-  "layout {name} has a sequence for `{present}` but none for `{absent}`"
-}
-
-test "both Turkish arrangements compile, to about a kilobyte or less" with scenarios {
-  with_tool(() => {
-    for arrangement in ["q", "f"] {
-      compile_turkish(arrangement)
-      expect read_file_bytes("{arrangement}.klay") is some(file) and file.size <= 1200
-    }
-  })
+import ./end_to_end/tool {
+  compile_turkish, failure, no_pair, no_twin, printing, refusing, turkish, warning, with_compiled,
+  with_tool,
 }
 
 test "a layout that can't type its alphabet is refused, and the old table stays" with scenarios {
@@ -216,25 +156,6 @@ test "two compiles at once act as if one ran after the other" with scenarios {
   with_two_layouts(() => check_concurrent("compile a -o out", "compile b -o out"))
 }
 
-test "the same keys type different words in the two arrangements" with scenarios {
-  with_tool(() => {
-    compile_turkish("q")
-    compile_turkish("f")
-    expect run_command("replay q.klay D01 D02 D03 D04 D05 D06") == printing(["qwerty"])
-    expect run_command("replay f.klay D01 D02 D03 D04 D05 D06") == printing(["fgğıod"])
-  })
-}
-
-test "caps lock keeps the dots right in both arrangements" with scenarios {
-  (arrangement, dotless, dotted) = each(("q", "D08", "C11"), ("f", "D04", "C02"))
-  both = "{dotless} {dotted} shift+{dotless} shift+{dotted}"
-  with_tool(() => {
-    compile_turkish(arrangement)
-    expect run_command("replay {arrangement}.klay {both} space caps {both} shift+E03 {dotted}")
-      == printing(["ıiIİ IİıiÎ"])
-  })
-}
-
 test "each line of standard input is replayed from a keyboard at rest" with scenarios {
   with_tool(() => {
     compile_turkish("q")
@@ -251,30 +172,6 @@ test "a replay stops at a line with a word that isn't a keystroke" with scenario
     message = "line 2: `q` isn't a keystroke, such as D01, shift+altgr+D01, space or caps"
     expect run_command("replay q.klay", input: "C01\nC01 q\nC01\n")
       == CommandResult { ..failure(1, message), stdout: "a\n" }
-  })
-}
-
-test "the ways that are printed, joined up, type the whole alphabet" with scenarios {
-  arrangement = each("q", "f")
-  alphabet = "0123456789 .,abcçdefgğhıijklmnoöprsştuüvyzABCÇDEFGĞHIİJKLMNOÖPRSŞTUÜVYZâîûÂÎÛ"
-  with_tool(() => {
-    compile_turkish(arrangement)
-    printed = run_command("ways {arrangement}.klay").stdout
-    keystrokes = printed.lines().map(line => line.split('\t').list()[1]).join(" ")
-    expect run_command("replay {arrangement}.klay", input: keystrokes) == printing(["{alphabet}"])
-  })
-}
-
-test "under caps lock, the small letters' ways type the Turkish capitals" with scenarios {
-  arrangement = each("q", "f")
-  small = "abcçdefgğhıijklmnoöprsştuüvyzâîû"
-  with_tool(() => {
-    compile_turkish(arrangement)
-    printed = run_command("ways {arrangement}.klay").stdout
-    rows = printed.lines().map(line => line.split('\t').list())
-    keystrokes = rows.filter(row => small.contains(row[0])).map(row => row[1]).join(" ")
-    expect run_command("replay {arrangement}.klay caps {keystrokes}")
-      == printing(["ABCÇDEFGĞHIİJKLMNOÖPRSŞTUÜVYZÂÎÛ"])
   })
 }
 
@@ -431,40 +328,6 @@ test "if ı or İ is required, caps lock gets every i right, or the compiler say
   })
 }
 
-test "Î is taught from the i key, and an accent and then I is typed as it looks" with scenarios {
-  (arrangement, dotless, dotted) = each(("q", "D08", "C11"), ("f", "D04", "C02"))
-  with_tool(() => {
-    compile_turkish(arrangement)
-    expect run_command("ways {arrangement}.klay").stdout.contains("\nÎ\tshift+E03 shift+{dotted}\n")
-    expect run_command("replay {arrangement}.klay shift+E03 {dotless} caps shift+E03 {dotless}")
-      == printing(["^ı^I"])
-  })
-}
-
-test "in the shipped layouts, caps lock gives the Turkish capital of whatever an accent types"
-    with scenarios {
-  arrangement = each("q", "f")
-  with_tool(() => {
-    compile_turkish(arrangement)
-    tables = turkish_tables(arrangement)
-    var dead_keys = List<Text>(), letter_keys = List<Text>()
-    for position, levels in tables.keys {
-      for level in keys.Level.all {
-        symbol = levels[Int(level)] else continue
-        keystroke = keys.Keystroke.key(position, level).spelled()
-        if symbol.is_dead { dead_keys.push(keystroke) }
-        if level is :plain and unicode.is_lower(symbol.char) { letter_keys.push(keystroke) }
-      }
-    }
-
-    expect dead_keys.size == 5 and letter_keys.size == 32
-    line = dead_keys.flat_map(dead => letter_keys.map(letter => "{dead} {letter}")).join(" ")
-    small = run_command("replay {arrangement}.klay", input: line).stdout
-    expect run_command("replay {arrangement}.klay", input: "caps {line}").stdout
-      == unicode.upper(small.replace("i", "İ"))
-  })
-}
-
 test "a Turkish layout that keeps latin's sequences for i and I is warned of each" with scenarios {
   with_tool(() => {
     text = read_file("turkish.layout") else panic("it's shipped")
@@ -528,17 +391,6 @@ test "if ı or İ is required, just the sequences with no twin are named" (seed:
   })
 }
 
-test "in a child of Q or F, caps lock acts on a key that carries â, î or û" with scenarios {
-  parent = each("turkish-q", "turkish-f")
-  (small, capital) = each(('â', 'Â'), ('î', 'Î'), ('û', 'Û'))
-  with_tool(() => {
-    write_file("mine", "layout mine extends {parent}\nkey C01 same same {small} {capital}")
-    expect run_command("compile {turkish} mine -l mine -o out") == CommandResult {}
-    expect run_command("replay out caps C08 altgr+C01 D04")
-      == printing([if parent == "turkish-q" { "K{capital}R" } else { "M{capital}I" }])
-  })
-}
-
 test "a letter and its capital that are on keys, but in no pair, get a warning" with scenarios {
   with_tool(() => {
     write_file("a", "layout base\nkey C01 a A â\npair a A\nlayout school extends base\nkey C02 Â")
@@ -590,18 +442,6 @@ test "the warning about i comes first, then other pairs, then twins" with scenar
       no_pair("mine", "`pair b B`"),
       no_twin("mine", "dead:^ i", "dead:^ İ"),
     ])
-  })
-}
-
-test "the shipped layouts pair every letter that they require" with scenarios {
-  arrangement = each("q", "f")
-  with_tool(() => {
-    compile_turkish(arrangement)
-    tables = turkish_tables(arrangement)
-    for small in tables.required.filter(unicode.is_lower) {
-      capital = if small == 'i' { 'İ' } else { unicode.upper_char(small) }
-      expect tables.pairs.has(pairs.Pair { small, capital })
-    }
   })
 }
 
@@ -775,21 +615,6 @@ test "a wrong list of keys, or a text that can't be read, stops a lesson" with s
   })
 }
 
-test "a lesson types all 158 characters of Q, and its keystrokes replay as its text"
-    with scenarios {
-  with_tool(() => {
-    compile_turkish("q")
-    words = run_command("decompile q.klay").stdout.words().filter_map(symbols.parse_char)
-    all = Set.of(words).keys().map(char => "{char}")
-    expect all.size == 158
-
-    text = "{all.join("")}\n{all.sorted().join("")}\n^x\n"
-    outcome = run_command("lesson q.klay", input: text)
-    expect outcome.stdout.ends_with("\nshift+E03 space B02\n")
-    expect run_command("replay q.klay", input: outcome.stdout) == CommandResult { stdout: text }
-  })
-}
-
 test "a worksheet has a row for each character, and an empty one after each line" with scenarios {
   with_compiled(school, () => {
     expect run_command("lesson a.klay --steps", input: "ÂLİ a\n\nı\n") == printing([
@@ -890,23 +715,6 @@ test "a quick lesson still needs the space bar to be listed" with scenarios {
       == printing(["B02 shift+E03 E02 shift+E04 B02 shift+E03 E03"])
     expect run_command("lesson a.klay --quick --only E02-E04,B02,shift", input: "x^2+x^3\n")
       == refusing(["line 1, column 2: can't yet type ^ (U+005E), 2 in all"])
-  })
-}
-
-test "on Q and F, a quick lesson replays as its text, whatever follows an accent" with scenarios {
-  arrangement = each("q", "f")
-  with_tool(() => {
-    compile_turkish(arrangement)
-    table = "{arrangement}.klay"
-    words = run_command("decompile {table}").stdout.words().filter_map(symbols.parse_char)
-    var text = ""
-    for accent in "^¨´`~".chars {
-      text.add("x{accent}\n")
-      for next in Set.of(words) { text.add("{accent}{next}\nKAR{accent}{next}KAR\n") }
-    }
-
-    outcome = run_command("lesson {table} --quick", input: text)
-    expect run_command("replay {table}", input: outcome.stdout) == CommandResult { stdout: text }
   })
 }
 
