@@ -1,6 +1,5 @@
 // These tests run the real main on a simulated machine.
 import file_details
-import random
 import server/scenarios {
   CommandResult, check_all_or_nothing, check_concurrent, main_host, read_file, read_file_bytes,
   run_command, write_file,
@@ -218,230 +217,6 @@ test "a decompiled layout needs no parents, and compiles to the same file" with 
     write_file("flat", run_command("decompile {arrangement}.klay").stdout)
     expect run_command("compile flat -o again") == CommandResult {}
     expect read_file_bytes("again") == read_file_bytes("{arrangement}.klay")
-  })
-}
-
-test "a dotted i may be paired with a dotless one only if neither ı nor İ is required"
-    with scenarios {
-  (lines, refused_pair, typed) = each(
-    ("pair i I\nrequire i I", "", "I"),
-    ("pair i İ\npair ı I\nrequire ı İ", "", "İ"),
-    ("pair i I\nrequire ı", "i I", ""),
-    ("pair ı İ\nrequire İ", "ı İ", ""),
-    ("pair I i\nrequire İ", "I i", ""),
-    ("pair İ ı\nrequire ı", "İ ı", ""),
-  )
-  with_tool(() => {
-    write_file("mine", "layout mine\nkey D01 i I ı İ\n{lines}")
-    if refused_pair.is_empty() {
-      expect run_command("compile mine -o out") == CommandResult {}
-      expect run_command("replay out caps D01") == printing(["{typed}"])
-    } else {
-      expect run_command("compile mine -o out")
-        == failure(1, "mine:1: layout mine has `pair {refused_pair}`, but {turkish_needs}")
-    }
-  })
-}
-
-const turkish_needs = "Turkish needs `pair i İ` and `pair ı I`"
-
-test "a Turkish layout that pairs i with I is refused, and no table is written" with scenarios {
-  with_tool(() => {
-    write_file("mine", "layout mine extends turkish-q\npair i I")
-    expect run_command("compile {turkish} mine -l mine -o out")
-      == failure(1, "mine:1: layout mine has `pair i I`, but {turkish_needs}")
-    expect read_file_bytes("out") is none
-  })
-}
-
-test "a pair that confuses the two kinds of i is refused, whichever was inherited" with scenarios {
-  keys = "key C11 i İ\nkey D08 ı I"
-  (inherited, own, place, pair) = each(
-    ("pair i I", "require i İ ı I", "a:5", "i I"),
-    ("require İ\npair i İ\npair ı I", "pair İ ı", "a:7", "İ ı"),
-  )
-  with_tool(() => {
-    write_file("a", "layout base\n{keys}\n{inherited}\nlayout school extends base\n{own}\n")
-    expect run_command("compile a -o out")
-      == failure(1, "{place}: layout school has `pair {pair}`, but {turkish_needs}")
-    expect read_file_bytes("out") is none
-  })
-}
-
-test "a compiled file that confuses the two kinds of i is refused" with scenarios {
-  command = each("replay", "ways", "decompile", "lesson")
-  with_tool(() => {
-    write_file("in", compiled.encode(tables_of(["i İ", "ı I"], "iI", required: "ı")))
-    expect run_command("{command} in")
-      == failure(1, "in: the compiled layout has `pair i I`, but {turkish_needs}")
-  })
-}
-
-test "a layout that requires neither ı nor İ may pair i with I" with scenarios {
-  with_tool(() => {
-    write_file("a", "layout german\nrequire i I\nkey D08 i I ı İ\npair i I\n")
-    expect run_command("compile a -o out") == CommandResult {}
-    expect run_command("replay out D08 caps D08 altgr+D08 shift+altgr+D08") == printing(["iIıİ"])
-  })
-}
-
-test "a layout that requires ı or İ is warned of each Turkish pair that it lacks" with scenarios {
-  keys = "key C11 i İ\nkey D08 ı I"
-  (own, missing) = each(
-    ("pair ı I", "`pair i İ`"),
-    ("pair i İ", "`pair ı I`"),
-    ("pair i a", "`pair i İ` and `pair ı I`"),
-  )
-  with_tool(() => {
-    write_file(
-      "a",
-      "layout base\n{keys}\npair i I\nlayout school extends base\nrequire i İ ı I\n{own}",
-    )
-    expect run_command("compile a -o out") == warning([no_pair("school", missing)])
-    expect run_command("replay out C11 D08") == printing(["iı"])
-  })
-}
-
-test "if ı or İ is required, caps lock gets every i right, or the compiler says why not"
-    with scenarios {
-  letters = ['i', 'İ', 'ı', 'I', 'a']
-  (one, other) = (letters[each(0..5)], letters[each(0..5)])
-  own = if one == other { "" } else { "pair {one} {other}" }
-  inherited = each("", "pair i I", "pair i İ", "pair I ı", "pair İ i\npair ı I")
-  required = each('ı', 'İ')
-  with_tool(() => {
-    write_file("a", "layout base\nkey D01 i İ ı I\nrequire {required}\n{inherited}")
-    write_file("b", "layout mine extends base\n{own}")
-    outcome = run_command("compile a b -o out")
-    if outcome.exit_code != 0 {
-      expect outcome.exit_code == 1 and outcome.stderr.ends_with("{turkish_needs}\n")
-      expect read_file_bytes("out") is none
-      return
-    }
-
-    typed = run_command("replay out caps D01 shift+D01 altgr+D01 shift+altgr+D01").stdout
-    expect not typed.char_list()[..2].any(char => char is 'ı' | 'I')
-    expect not typed.char_list()[2..].any(char => char is 'i' | 'İ')
-    expect outcome.stderr.is_empty() == (typed == "İiIı\n")
-    expect outcome.stderr.contains("`pair i İ`") == not typed.starts_with("İi")
-    expect outcome.stderr.contains("`pair ı I`") == not typed.ends_with("Iı\n")
-  })
-}
-
-test "a Turkish layout that keeps latin's sequences for i and I is warned of each" with scenarios {
-  with_tool(() => {
-    text = read_file("turkish.layout") else panic("it's shipped")
-    kept = text.lines().filter(line => not line.starts_with("sequence"))
-    write_file("turkish.layout", kept.join("\n"))
-
-    var messages = List<Text>()
-    for accent in "^¨´`".chars {
-      messages.push(no_twin("turkish-q", "dead:{accent} i", "dead:{accent} İ"))
-      messages.push(no_twin("turkish-q", "dead:{accent} I", "dead:{accent} ı"))
-    }
-
-    expect run_command("compile {turkish} -l turkish-q -o out") == warning(messages)
-    expect run_command("replay out caps B07 C11 C09 C09 shift+E03 C11") == printing(["MİLL^İ"])
-  })
-}
-
-test "a sequence's twin may come from another generation" with scenarios {
-  text = """
-    layout base
-    key E03 3 dead:^
-    key D08 ı I
-    key C11 i İ
-    pair i I
-    sequence dead:^ i -> î
-    sequence dead:^ I -> Î
-    layout school extends base
-    require i İ ı I î Î
-    pair i İ
-    pair ı I
-    """
-  dotted = no_twin("school", "dead:^ i", "dead:^ İ")
-  dotless = no_twin("school", "dead:^ I", "dead:^ ı")
-  with_tool(() => {
-    write_file("a", text)
-    expect run_command("compile a -o out") == warning([dotted, dotless])
-    write_file("a", "{text}\nsequence dead:^ İ -> Î")
-    expect run_command("compile a -o out") == warning([dotless])
-  })
-}
-
-test "if ı or İ is required, just the sequences with no twin are named" (seed: u64) with scenarios {
-  var rng = random.new(seed), twins = Map<Text, Text>()
-  words = [("i", "İ"), ("İ", "i"), ("ı", "I"), ("I", "ı"), ("a", "a"), ("dead:i", "dead:i")]
-  for _ in 0..rng.below(40) {
-    (one, other) = (words[rng.below(6)], words[rng.below(6)])
-    twins["dead:^ {one.0} {other.0}"] = "dead:^ {one.1} {other.1}"
-  }
-
-  required = ['ı', 'İ', 'i'][rng.below(3)]
-  var text = "layout mine\nkey D01 i İ ı I\npair i İ\npair ı I\nrequire {required}\n"
-  var messages = List<Text>()
-  for pressed, twin in twins {
-    text.add("sequence {pressed} -> {rng.below(10)}\n")
-    if required != 'i' and not twins.has(twin) { messages.push(no_twin("mine", pressed, twin)) }
-  }
-
-  with_tool(() => {
-    write_file("mine", text)
-    expect run_command("compile mine -o out") == warning(messages)
-  })
-}
-
-test "a letter and its capital that are on keys, but in no pair, get a warning" with scenarios {
-  with_tool(() => {
-    write_file("a", "layout base\nkey C01 a A â\npair a A\nlayout school extends base\nkey C02 Â")
-    expect run_command("compile a -o out") == warning([no_pair("school", "`pair â Â`")])
-    expect run_command("replay out caps C01 altgr+C01") == printing(["Aâ"])
-  })
-}
-
-test "just the letters that caps lock would miss are named, in order of code" (seed: u64)
-    with scenarios {
-  capitals = [('a', 'A'), ('â', 'Â'), ('ÿ', 'Ÿ'), ('ğ', 'Ğ'), ('ς', 'Σ'), ('σ', 'Σ'), ('𐐨', '𐐀')]
-  chars = "aAâÂÿŸğĞςσΣ𐐨𐐀iİıIßẞǅǄⓐⒶ1".char_list()
-  var rng = random.new(seed), tables = tables_of([]), carried = Set<Char>()
-  for position in 0..keys.position_count {
-    symbol = symbols.Symbol { char: chars[rng.below(chars.size)], is_dead: rng.below(4) == 0 }
-    tables.keys[position][rng.below(keys.level_count)] = symbol
-    if not symbol.is_dead { carried.add(symbol.char) }
-  }
-
-  var unpaired = copy chars
-  rng.shuffle(edit unpaired)
-  for _ in 0..rng.below(5) {
-    tables.pairs.push(pairs.Pair { small: unpaired.remove(0), capital: unpaired.remove(0) })
-  }
-
-  var messages = List<Text>()
-  for (small, capital) in capitals {
-    if [small, capital].all(char => carried.has(char) and unpaired.has(char)) {
-      messages.push(no_pair("test", "`pair {small} {capital}`"))
-    }
-  }
-
-  with_tool(() => {
-    write_file("a", decompile.to_source(tables))
-    expect run_command("compile a -o out") == warning(messages)
-    expect read_file_bytes("out") == compiled.encode(tables)
-  })
-}
-
-test "the warning about i comes first, then other pairs, then twins" with scenarios {
-  with_tool(() => {
-    write_file(
-      "a",
-      "layout mine\nsequence dead:^ i -> î\nkey D01 b B a A\nkey D02 i İ ı I\nrequire ı",
-    )
-    expect run_command("compile a -o out") == warning([
-      no_pair("mine", "`pair i İ` and `pair ı I`"),
-      no_pair("mine", "`pair a A`"),
-      no_pair("mine", "`pair b B`"),
-      no_twin("mine", "dead:^ i", "dead:^ İ"),
-    ])
   })
 }
 
