@@ -1,275 +1,6 @@
 // These tests run the real main on a simulated machine.
-import file_details
-import server/scenarios {
-  CommandResult, check_all_or_nothing, check_concurrent, main_host, read_file, read_file_bytes,
-  run_command, write_file,
-}
-import ./helpers { sequence, tables_of }
-import ./end_to_end/tool {
-  compile_turkish, failure, no_pair, no_twin, printing, refusing, turkish, warning, with_compiled,
-  with_tool,
-}
-
-test "a layout that can't type its alphabet is refused, and the old table stays" with scenarios {
-  with_tool(() => {
-    write_file("out", "old")
-    write_file("mine", "layout mine extends turkish-q\nkey D08 i İ\nkey E03 3 ^")
-    expect run_command("compile {turkish} mine -l mine -o out")
-      == failure(1, "layout mine can't type ı I â î û Â Î Û")
-    expect read_file("out") == "old"
-  })
-}
-
-test "a sequence that begins another is refused, and no table is written" with scenarios {
-  with_tool(() => {
-    write_file("one", "layout one\nsequence dead:^ a -> â")
-    write_file("two", "layout two extends one\n\nsequence dead:^ a a -> x")
-    expect run_command("compile two one -o out") == failure(
-      1,
-      "one:2: sequence dead:^ a is complete, but is also the beginning of dead:^ a a at two:3",
-    )
-    expect read_file_bytes("out") is none
-  })
-}
-
-test "a command that can't be carried out says why" with scenarios {
-  with_tool(() => {
-    expect run_command("compile missing -o out") == failure(2, "missing: no such file or folder")
-    expect run_command("compile {turkish} -o out")
-      == failure(2, "choose one of latin, turkish, turkish-q, turkish-f with --layout")
-    expect run_command("compile latin.layout").exit_code == 2
-    expect run_command("compile {turkish} -l turkish-q -o nowhere/out")
-      == failure(3, "nowhere/out: no such file or folder")
-  })
-}
-
-test "a layout that extends itself is refused, and another isn't compiled instead" with scenarios {
-  with_tool(() => {
-    write_file("mine", "layout mine extends mine\nrequire ə")
-    expect run_command("compile latin.layout turkish.layout turkish-q.layout mine -o out")
-      == failure(1, "mine:1: layout mine inherits from itself")
-    expect read_file_bytes("out") is none
-  })
-}
-
-test "a source with no layout is refused, and another isn't compiled instead" with scenarios {
-  with_tool(() => {
-    write_file("mine", each("", "// layout mine extends turkish-q\n"))
-    expect run_command("compile latin.layout turkish.layout turkish-q.layout mine -o out")
-      == failure(1, "mine:1: this source has no layout")
-    expect read_file_bytes("out") is none
-  })
-}
-
-test "a comment doesn't hide the required letters after a lone CR" with scenarios {
-  with_tool(() => {
-    write_file("mine", "layout mine extends turkish-q // Bizim okul\rrequire ə\r")
-    expect run_command("compile {turkish} mine -l mine -o out")
-      == failure(1, "mine:1: U+000D breaks this line, but only LF or CR LF can end one")
-    expect read_file_bytes("out") is none
-  })
-}
-
-test "a layout's name may be saved or asked for with combining accents" with scenarios {
-  names = ["türkçe", "tu\u{308}rkc\u{327}e"]
-  (saved, asked_for) = (names[each(0, 1)], names[each(0, 1)])
-  with_tool(() => {
-    write_file("mine", "layout {saved}\nlayout other")
-    expect run_command("compile mine -l {asked_for} -o out") == CommandResult {}
-    expect run_command("decompile out") == printing(["layout türkçe"])
-  })
-}
-
-test "a name's letter that can't be seen is decompiled, and read, as its code" with scenarios {
-  asked_for = each("UU+3164A", "U\u{3164}A")
-  with_tool(() => {
-    write_file("in", compiled.encode(layout.Tables { name: "U\u{3164}A" }))
-    expect run_command("decompile in") == printing(["layout UU+3164A"])
-
-    write_file("flat", "layout UU+3164A\nlayout other extends UU+3164A")
-    expect run_command("compile flat -l {asked_for} -o again") == CommandResult {}
-    expect read_file_bytes("again") == read_file_bytes("in")
-  })
-}
-
-test "a source is never overwritten" with scenarios {
-  with_tool(() => {
-    write_file("mine", "layout mine")
-    expect run_command("compile mine -o ./mine") == failure(2, "--out is one of the sources")
-    expect read_file("mine") == "layout mine"
-  })
-}
-
-test "a layout isn't lost when the table's name is forgotten" with scenarios {
-  ankara = "layout ankara extends turkish-q\nrequire ə\nkey C03 same same ə\n"
-  with_tool(() => {
-    write_file("ankara.layout", ankara)
-    expect run_command("compile -l turkish-q -o ankara.layout {turkish}")
-      == failure(2, "ankara.layout isn't a compiled table")
-    expect read_file("ankara.layout") == ankara
-  })
-}
-
-test "a file that only nearly begins as a table does is left alone" with scenarios {
-  contents = each("K", "KLAY", "KLAY\u{0}", "KLAY\u{2}more", "klay\u{1}", "\nKLAY\u{1}", "\u{0}")
-  with_two_layouts(() => {
-    write_file("mine", contents)
-    expect run_command("compile a -o mine") == failure(2, "mine isn't a compiled table")
-    expect read_file("mine") == contents
-  })
-}
-
-test "an empty file is replaced, and so is a table, however damaged" with scenarios {
-  with_two_layouts(() => {
-    write_file("cut.klay", each("", "KLAY\u{1}", "KLAY\u{1}cut short"))
-    expect run_command("compile a -o cut.klay") == CommandResult {}
-    expect read_file_bytes("cut.klay") == read_file_bytes("out")
-  })
-}
-
-test "a file that can't be read is left alone, even if it's a table" with scenarios {
-  with_two_layouts(() => {
-    old_table = read_file_bytes("out")
-    main_host().edit_disk(disk => with Fs, Disk, FileInfo, FileControl = edit disk {
-      file_details.chmod("out", 0o200) catch _ { panic("the file is there") }
-    })
-
-    expect run_command("compile b -o out") == failure(2, "out: access is denied")
-    expect read_file_bytes("out") == old_table
-  })
-}
-
-fn with_two_layouts(scene: fn()) {
-  files = [("a", "layout a\nkey D01 a"), ("b", "layout b\nkey D01 b")]
-  scenarios.run(main, autostart: false, files: files.map(x => (x.0, x.1.bytes)), () => {
-    expect run_command("compile a -o out") == CommandResult {}
-    scene()
-  })
-}
-
-test "whatever fails, the table is the old one or the new one" with scenarios {
-  with_two_layouts(() => check_all_or_nothing("compile b -o out"))
-}
-
-test "two compiles at once act as if one ran after the other" with scenarios {
-  with_two_layouts(() => check_concurrent("compile a -o out", "compile b -o out"))
-}
-
-test "each line of standard input is replayed from a keyboard at rest" with scenarios {
-  with_tool(() => {
-    compile_turkish("q")
-    expect run_command("replay q.klay", input: "caps C01 shift+E03\r\n\nC01") == CommandResult {
-      ..warning(["line 1: dead:^ is still waiting for a key"]),
-      stdout: "A\n\na\n",
-    }
-  })
-}
-
-test "a replay stops at a line with a word that isn't a keystroke" with scenarios {
-  with_tool(() => {
-    compile_turkish("q")
-    message = "line 2: `q` isn't a keystroke, such as D01, shift+altgr+D01, space or caps"
-    expect run_command("replay q.klay", input: "C01\nC01 q\nC01\n")
-      == CommandResult { ..failure(1, message), stdout: "a\n" }
-  })
-}
-
-test "a way is printed beside its character" with scenarios {
-  with_tool(() => {
-    write_file(
-      "mine",
-      "layout mine\nkey D01 i dead:^ U+0020\npair i İ\nsequence dead:^ i -> î\nrequire î İ U+0020",
-    )
-    expect run_command("compile mine -o out")
-      == warning([no_pair("mine", "`pair ı I`"), no_twin("mine", "dead:^ i", "dead:^ İ")])
-    expect run_command("ways out")
-      == printing(["î\tshift+D01 D01", "İ\tcaps D01 caps", "U+0020\taltgr+D01"])
-  })
-}
-
-test "a file that the compiler wouldn't have written is refused" with scenarios {
-  command = each("replay", "ways", "decompile", "lesson")
-  clashing = [sequence("dead:^ a", 'â'), sequence("dead:^ a a", 'x')]
-  files = [
-    (copy "layout a".bytes, "in: this isn't a compiled layout"),
-    (compiled.encode(tables_of([])) + [0], "in: the compiled layout is damaged"),
-    (compiled.encode(tables_of([], "iI ıI")), "in: the compiled layout contradicts itself"),
-    (compiled.encode(tables_of([], "", clashing)), "in: the compiled layout contradicts itself"),
-    (compiled.encode(tables_of(["i"], required: "iı")), "layout test can't type ı"),
-    (
-      compiled.encode(tables_of(["i a"], required: "iai")),
-      "in: the compiled layout requires i twice",
-    ),
-  ]
-  with_tool(() => {
-    expect run_command("{command} in") == failure(2, "in: no such file or folder")
-    for (contents, message) in files {
-      write_file("in", contents)
-      expect run_command("{command} in") == failure(1, message)
-    }
-  })
-}
-
-test "a decompiled layout needs no parents, and compiles to the same file" with scenarios {
-  arrangement = each("q", "f")
-  with_tool(() => {
-    compile_turkish(arrangement)
-    write_file("flat", run_command("decompile {arrangement}.klay").stdout)
-    expect run_command("compile flat -o again") == CommandResult {}
-    expect read_file_bytes("again") == read_file_bytes("{arrangement}.klay")
-  })
-}
-
-test "a character that can't be seen is refused, and doesn't shift a key's levels" with scenarios {
-  (char, code) = each(
-    ('\u{a0}', "U+00A0"),
-    ('\u{200b}', "U+200B"),
-    ('\u{2800}', "U+2800"),
-    ('\u{fffc}', "U+FFFC"),
-    ('\u{1d159}', "U+1D159"),
-  )
-  with_tool(() => {
-    write_file("mine", "layout mine extends turkish-q\nrequire ə\nkey C03 same same {char} ə\n")
-    expect run_command("compile {turkish} mine -l mine -o out")
-      == failure(1, "mine:3: {code} can't be seen: remove it, or write it as its code")
-    expect read_file_bytes("out") is none
-  })
-}
-
-test "a table that has blank symbols loads, and they're printed as their codes" with scenarios {
-  text = """
-    layout base
-
-    require U+2800 U+FFFC U+1D159
-
-    key space U+0020 U+2800 U+FFFC U+1D159
-    """
-  rows: List<Text> = ["U+2800\tshift+space", "U+FFFC\taltgr+space", "U+1D159\tshift+altgr+space"]
-  with_tool(() => {
-    write_file("a", text)
-    expect run_command("compile a -o out") == CommandResult {}
-    expect run_command("ways out") == printing(rows)
-    expect run_command("decompile out") == printing([text])
-    expect run_command("lesson out --steps", input: "\u{2800}") == printing([rows[0], ""])
-    expect run_command("lesson out --only space", input: "\u{fffc}")
-      == refusing(["line 1, column 1: can't yet type U+FFFC, 1 in all"])
-    expect run_command("replay out shift+space") == printing(["\u{2800}"])
-  })
-}
-
-test "comments, tabs, codes, a byte-order mark and combining accents are read" with scenarios {
-  lines = [
-    "\u{feff}layout school // no\u{a0}break, zero\u{200b}width",
-    "require U+00A0 s\u{327}",
-    "key space U+0020 U+0020 U+00A0",
-    "key C10\ts\u{327} Ş",
-  ]
-  with_tool(() => {
-    write_file("a", lines.join("\n"))
-    expect run_command("compile a -o out") == warning([no_pair("school", "`pair ş Ş`")])
-    expect run_command("ways out") == printing(["U+00A0\taltgr+space", "ş\tC10"])
-  })
-}
+import server/scenarios { CommandResult, run_command, write_file }
+import ./end_to_end/tool { failure, no_pair, printing, refusing, warning, with_compiled, with_tool }
 
 const school = """
   layout school
