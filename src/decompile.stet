@@ -1,6 +1,7 @@
 // Writes tables as the source of one layout that inherits nothing.
 import ./keys
-import ./layout { Levels, Tables, spell_name }
+import ./layout { Levels, Tables }
+import ./layout_name { spell_name }
 import ./symbols { spell_char, spell_chars, spell_symbols }
 
 const required_per_line = 32

@@ -6,7 +6,8 @@ import ./inheritance_rules {
   are_consistent, char_after, is_flattened, is_lineage, is_made_by, is_paired_after, is_required_by,
   leave_dots_apart, leave_no_clash, lines_of, names_differ, remove_only_what_is_there, symbol_after,
 }
-import ./layout { Layout, Levels, Name, Tables }
+import ./layout { Layout, Levels, Tables }
+import ./layout_name { Name }
 import ./pairs { Pair }
 import ./source { Declaration, Mistake, Place, Slots, Statement }
 import ./keys { Position }

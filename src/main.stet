@@ -7,7 +7,8 @@ import ./compiled
 import ./decompile
 import ./inheritance
 import ./keys { Keystroke }
-import ./layout { DotsMixed, Layout, RequiredTwice, lacks_twin, read_name, twin_of }
+import ./layout { DotsMixed, Layout, RequiredTwice, lacks_twin, twin_of }
+import ./layout_name { read_name }
 import ./learned { Learned }
 import ./lesson
 import ./lesson_text

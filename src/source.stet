@@ -1,7 +1,7 @@
 // Reads the text in which layouts are written. README.md describes it.
 import ./accents { Symbols }
 import ./keys { Position }
-import ./layout { Name, read_name }
+import ./layout_name { Name, read_name }
 import ./pairs { Pair }
 import ./symbols { Symbol }
 
