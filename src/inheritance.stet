@@ -12,6 +12,8 @@ import ./pairs { Pair }
 import ./source { Declaration, Mistake, Place, Slots, Statement }
 import ./keys { Position }
 import ./symbols
+import ./turkish
+import ./turkish_rules
 
 // The sources don't say which layout is meant.
 pub data NoChoice { message: Text }
@@ -66,7 +68,7 @@ pub fn flatten(declarations: [Declaration], name: Str?) -> Layout {
   Layout(draft.tables(declarations[chosen].name)) catch e {
     match e {
       accents.Ambiguous(clash) => fail draft.explain(clash)
-      layout.DotsMixed(mixed) => fail Mistake {
+      turkish.DotsMixed(mixed) => fail Mistake {
         place: declarations[chosen].place,
         message: "layout {declarations[chosen].name} {mixed.complaint()}",
       }
@@ -360,7 +362,7 @@ fn Draft.tables(self, name: Name) -> Tables {
   claim result.name == name and is_made_by(result, @applied)
   claim pairs.are_separate(result.pairs) and layout.are_distinct(result.required)
   claim accents.is_unambiguous(result.sequences) == leave_no_clash(@applied)
-  claim layout.keeps_dots_apart(result) == leave_dots_apart(@applied)
+  claim turkish_rules.keeps_dots_apart(result) == leave_dots_apart(@applied)
 
   Tables {
     name,

@@ -7,6 +7,7 @@ import ./layout { Tables }
 import ./pairs { Pair }
 import ./source { Declaration, Slot, Statement }
 import ./symbols { Symbol }
+import ./turkish_rules { mixes_dots }
 
 // The tables are those of the one layout that has their name, with all that it inherits.
 pub spec fn is_flattened(tables: Tables, declarations: [Declaration]) -> Bool {
@@ -123,7 +124,7 @@ pub spec fn leave_no_clash(lines: [Statement]) -> Bool {
 pub spec fn leave_dots_apart(lines: [Statement]) -> Bool {
   if is_required_by(lines, 'ı') or is_required_by(lines, 'İ') {
     every pair: Pair {
-      if is_paired_after(lines, pair) { not pairs.mixes_dots(pair) }
+      if is_paired_after(lines, pair) { not mixes_dots(pair) }
     }
   }
 }

@@ -5,6 +5,8 @@ import ./accents { Accents, Sequence }
 import ./keys { Level, Position }
 import ./pairs { Pair, Pairs }
 import ./symbols { Symbol }
+import ./turkish
+import ./turkish_rules { exchanged, keeps_dots_apart, lacks_twin, mixes_dots }
 import ./layout_name { Name }
 
 // What one key carries at each level.
@@ -26,20 +28,6 @@ pub Tables is Bytes { is_saved = true }
 pub data RequiredTwice { letter: Char }
 
 pub spec fn are_distinct(letters: [Char]) -> Bool { letters.all_distinct(letter => letter) }
-
-// A pair joins a dotted i with a dotless one, though the alphabet tells those apart.
-pub data DotsMixed { pair: Pair }
-
-// This follows the layout's name in a message.
-pub fn DotsMixed.complaint(self) -> Text {
-  "has `{@pair.spelled()}`, but Turkish needs `pair i İ` and `pair ı I`"
-}
-
-pub spec fn keeps_dots_apart(tables: Tables) -> Bool {
-  if tables.required.has('ı') or tables.required.has('İ') {
-    every pair in tables.pairs { not pairs.mixes_dots(pair) }
-  }
-}
 
 // Tables in which each letter has one partner at most and is required once at most, no sequence
 // begins another, and no pair confuses the two kinds of i if ı or İ is required.
@@ -66,14 +54,14 @@ pub fn Layout.new(tables: Tables) -> Layout {
   claim if fails pairs.PairedTwice(_) { not pairs.are_separate(tables.pairs) }
   claim if fails accents.Ambiguous(clash) { accents.is_among(clash, tables.sequences) }
   claim if fails RequiredTwice(_) { not are_distinct(tables.required) }
-  claim if fails DotsMixed(mixed) {
-    not keeps_dots_apart(tables) and tables.pairs.has(mixed.pair) and pairs.mixes_dots(mixed.pair)
+  claim if fails turkish.DotsMixed(mixed) {
+    not keeps_dots_apart(tables) and tables.pairs.has(mixed.pair) and mixes_dots(mixed.pair)
   }
 
   refuse_repeats(tables.required)
   checked_pairs = Pairs(tables.pairs)
   checked_accents = Accents(tables.sequences)
-  refuse_mixed_dots(tables)
+  if turkish.applies_to(tables.required) { turkish.refuse_mixed_dots(tables.pairs) }
   Layout { tables, pairs: checked_pairs, accents: checked_accents }
 }
 
@@ -88,21 +76,6 @@ fn refuse_repeats(required: [Char]) {
     seen.add(letter)
   }
 }
-
-// Such a pair comes of extending a Latin layout and forgetting the Turkish pairs.
-fn refuse_mixed_dots(tables: Tables) {
-  if not needs_turkish_pairs(tables) { return }
-  for pair in tables.pairs {
-    if (is_dotted_i(pair.small) and is_dotless_i(pair.capital))
-        or (is_dotless_i(pair.small) and is_dotted_i(pair.capital)) {
-      fail DotsMixed { pair }
-    }
-  }
-}
-
-fn needs_turkish_pairs(tables: Tables) -> Bool { tables.required.any(char => char is 'ı' | 'İ') }
-fn is_dotted_i(char: Char) -> Bool { char is 'i' | 'İ' }
-fn is_dotless_i(char: Char) -> Bool { char is 'ı' | 'I' }
 
 // Returns what a key gives when it's pressed.
 pub fn Layout.symbol_at(self, position: Position, level: Level, is_caps_on: Bool) -> Symbol? {
@@ -135,12 +108,10 @@ pub fn Layout.symbol_at(self, position: Position, level: Level, is_caps_on: Bool
   }
 }
 
-const turkish_pairs = [Pair { small: 'i', capital: 'İ' }, Pair { small: 'ı', capital: 'I' }]
-
 // Returns the pairs of i that the alphabet calls for, and that the layout has in neither order.
 pub fn Layout.missing_pairs(self) -> List<Pair> {
-  if not needs_turkish_pairs(@tables) { return [] }
-  turkish_pairs.filter(pair => @pairs.swapped(pair.small) != pair.capital)
+  if not turkish.applies_to(@tables.required) { return [] }
+  turkish.pairs_of_i.filter(pair => @pairs.swapped(pair.small) != pair.capital)
 }
 
 // Returns each other small letter that's on a key, as its capital is, with neither of them in a
@@ -157,41 +128,10 @@ pub fn Layout.unpaired_letters(self) -> List<Pair> {
   }
 
   unpaired.keys().sorted().filter_map(small => {
-    if unicode.category(small) is not :lowercase_letter or small is 'i' | 'ı' { return none }
+    if unicode.category(small) is not :lowercase_letter { return none }
+    if turkish.kind_of_i(small) is not none { return none }
     capital = unicode.upper_char(small)
     if capital != small and unpaired.has(capital) { Pair { small, capital } } else { none }
-  })
-}
-
-// The symbols with i and İ exchanged, and ı and I. A dead key stays, as it does under caps lock.
-spec fn exchanged(pressed: [Symbol]) -> [Symbol] {
-  pressed.map(symbol => match (symbol.char, symbol.is_dead) {
-    ('i', false) => Symbol { char: 'İ' }
-    ('İ', false) => Symbol { char: 'i' }
-    ('ı', false) => Symbol { char: 'I' }
-    ('I', false) => Symbol { char: 'ı' }
-    else => symbol
-  })
-}
-
-// ı or İ is required, and there's a sequence for these symbols but none for their twin.
-pub spec fn lacks_twin(tables: Tables, pressed: [Symbol]) -> Bool {
-  (tables.required.has('ı') or tables.required.has('İ'))
-    and (any sequence in tables.sequences { sequence.symbols == pressed })
-    and (every sequence in tables.sequences { sequence.symbols != exchanged(pressed) })
-}
-
-// Returns what Turkish caps lock makes of the four i's in a sequence.
-pub fn twin_of(pressed: [Symbol]) -> List<Symbol> {
-  claim result == exchanged(pressed)
-
-  pressed.map(symbol => {
-    for pair in turkish_pairs {
-      if symbol == Symbol { char: pair.small } { return Symbol { char: pair.capital } }
-      if symbol == Symbol { char: pair.capital } { return Symbol { char: pair.small } }
-    }
-
-    symbol
   })
 }
 
@@ -199,11 +139,11 @@ pub fn twin_of(pressed: [Symbol]) -> List<Symbol> {
 pub fn Layout.sequences_without_twins(self) -> List<Sequence> {
   claim result == @tables.sequences.filter(sequence => lacks_twin(@tables, sequence.symbols))
 
-  if not needs_turkish_pairs(@tables) { return [] }
+  if not turkish.applies_to(@tables.required) { return [] }
   known = Set.of(@tables.sequences.map(sequence => sequence.symbols))
   prove every sequence in @tables.sequences {
     lacks_twin(@tables, sequence.symbols) == not known.has(exchanged(sequence.symbols))
   }
 
-  @tables.sequences.filter(sequence => not known.has(twin_of(sequence.symbols)))
+  @tables.sequences.filter(sequence => not known.has(turkish.twin_of(sequence.symbols)))
 }

@@ -7,7 +7,7 @@ import ./compiled
 import ./decompile
 import ./inheritance
 import ./keys { Keystroke }
-import ./layout { DotsMixed, Layout, RequiredTwice, lacks_twin, twin_of }
+import ./layout { Layout, RequiredTwice }
 import ./layout_name { read_name }
 import ./learned { Learned }
 import ./lesson
@@ -16,6 +16,8 @@ import ./pairs
 import ./quick
 import ./source { Declaration }
 import ./symbols
+import ./turkish { DotsMixed, twin_of }
+import ./turkish_rules { lacks_twin }
 import ./typing
 import ./ways { Way }
 

@@ -7,6 +7,9 @@ pub data Pair { small: Char, capital: Char }
 // Returns the line that gives this pair in a source.
 pub fn Pair.spelled(self) -> Text { "pair {spell_char(@small)} {spell_char(@capital)}" }
 
+// Names those lines in a message.
+pub fn quote_pairs(pairs: [Pair]) -> Text { pairs.map(pair => "`{pair.spelled()}`").join(" and ") }
+
 // A letter is in two pairs, or is paired with itself.
 pub data PairedTwice { letter: Char }
 
@@ -19,12 +22,6 @@ pub spec fn share_a_letter(one: Pair, other: Pair) -> Bool {
     or one.small == other.capital
     or one.capital == other.small
     or one.capital == other.capital
-}
-
-// The pair joins a dotted i with a dotless one, in either order.
-pub spec fn mixes_dots(pair: Pair) -> Bool {
-  share_a_letter(pair, Pair { small: 'i', capital: 'İ' })
-    and share_a_letter(pair, Pair { small: 'ı', capital: 'I' })
 }
 
 // No letter is in two pairs, or is paired with itself.
@@ -70,14 +67,6 @@ pub fn Pairs.swapped(self, char: Char) -> Char {
   claim result == char or are_paired(@listed, char, result)
 
   @partners.get(char) else char
-}
-
-// Whatever else a Turkish layout pairs, caps lock never adds a dot to an i or takes one away.
-pub proof fn dots_are_kept(pairs: Pairs, char: Char) {
-  require are_paired(pairs.listed, 'i', 'İ'), are_paired(pairs.listed, 'ı', 'I')
-
-  claim (char is 'i' | 'İ') == (pairs.swapped(char) is 'i' | 'İ')
-  claim (char is 'ı' | 'I') == (pairs.swapped(char) is 'ı' | 'I')
 }
 
 // Two different letters never look the same under caps lock.

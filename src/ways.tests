@@ -1,7 +1,8 @@
 import random
 import ./helpers { sequence, tables_of }
-import ./layout { DotsMixed, Tables }
+import ./layout { Tables }
 import ./model { Keyboard }
+import ./turkish { DotsMixed }
 
 fn spelled_ways(tables: Tables) -> List<Text> {
   find(Layout(tables)).map(way => keys.spell_keystrokes(way.keystrokes))
