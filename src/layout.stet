@@ -1,12 +1,11 @@
 // A whole layout, with all that it inherited.
 import bytes { Bytes }
-import unicode
 import ./accents { Accents, Sequence }
 import ./keys { Level, Position }
 import ./pairs { Pair, Pairs }
 import ./symbols { Symbol }
 import ./turkish
-import ./turkish_rules { exchanged, keeps_dots_apart, lacks_twin, mixes_dots }
+import ./turkish_rules { keeps_dots_apart, mixes_dots }
 import ./layout_name { Name }
 
 // What one key carries at each level.
@@ -106,44 +105,4 @@ pub fn Layout.symbol_at(self, position: Position, level: Level, is_caps_on: Bool
   } else {
     symbol
   }
-}
-
-// Returns the pairs of i that the alphabet calls for, and that the layout has in neither order.
-pub fn Layout.missing_pairs(self) -> List<Pair> {
-  if not turkish.applies_to(@tables.required) { return [] }
-  turkish.pairs_of_i.filter(pair => @pairs.swapped(pair.small) != pair.capital)
-}
-
-// Returns each other small letter that's on a key, as its capital is, with neither of them in a
-// pair.
-pub fn Layout.unpaired_letters(self) -> List<Pair> {
-  var unpaired = Set<Char>()
-  for levels in @tables.keys {
-    for level in levels {
-      symbol = level else continue
-      if not symbol.is_dead and @pairs.swapped(symbol.char) == symbol.char {
-        unpaired.add(symbol.char)
-      }
-    }
-  }
-
-  unpaired.keys().sorted().filter_map(small => {
-    if unicode.category(small) is not :lowercase_letter { return none }
-    if turkish.kind_of_i(small) is not none { return none }
-    capital = unicode.upper_char(small)
-    if capital != small and unpaired.has(capital) { Pair { small, capital } } else { none }
-  })
-}
-
-// Returns the sequences whose twins the alphabet calls for, and the layout doesn't have.
-pub fn Layout.sequences_without_twins(self) -> List<Sequence> {
-  claim result == @tables.sequences.filter(sequence => lacks_twin(@tables, sequence.symbols))
-
-  if not turkish.applies_to(@tables.required) { return [] }
-  known = Set.of(@tables.sequences.map(sequence => sequence.symbols))
-  prove every sequence in @tables.sequences {
-    lacks_twin(@tables, sequence.symbols) == not known.has(exchanged(sequence.symbols))
-  }
-
-  @tables.sequences.filter(sequence => not known.has(turkish.twin_of(sequence.symbols)))
 }

@@ -16,9 +16,10 @@ import ./pairs
 import ./quick
 import ./source { Declaration }
 import ./symbols
-import ./turkish { DotsMixed, twin_of }
+import ./turkish { DotsMixed }
 import ./turkish_rules { lacks_twin }
 import ./typing
+import ./warnings
 import ./ways { Way }
 
 // A file is saved only if it holds a layout in which a way was found for each required character.
@@ -131,21 +132,7 @@ fn warn_about_caps_lock(layout: Layout) {
     if lacks_twin(layout.tables, sequence.symbols) { Log.line called }
   }
 
-  name = layout.tables.name
-  missing = layout.missing_pairs().map(pair => "`{pair.spelled()}`")
-  if not missing.is_empty() {
-    warn("layout {name} lacks {missing.join(" and ")}, which caps lock needs")
-  }
-
-  for pair in layout.unpaired_letters() {
-    warn("layout {name} lacks `{pair.spelled()}`, which caps lock needs")
-  }
-
-  for sequence in layout.sequences_without_twins() {
-    present = symbols.spell_symbols(sequence.symbols)
-    absent = symbols.spell_symbols(twin_of(sequence.symbols))
-    warn("layout {name} has a sequence for `{present}` but none for `{absent}`")
-  }
+  for warning in warnings.find(layout) { warn("layout {layout.tables.name} {warning}") }
 }
 
 // Only the signature is read, so that a damaged table can be compiled again. An empty file passes

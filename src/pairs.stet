@@ -1,5 +1,6 @@
-// A layout's letter pairs, which are all that caps lock knows about capitals. Unicode's own case
-// rules are never used, since they would turn a Turkish i into I.
+// A layout's letter pairs, which are all that caps lock knows about capitals. It doesn't follow
+// Unicode's case rules, which would turn a Turkish i into I. Those only suggest a missing pair, in
+// warnings.stet.
 import ./symbols { spell_char }
 
 pub data Pair { small: Char, capital: Char }
