@@ -4,7 +4,8 @@ import crc
 import ./layout { Tables }
 
 // The last byte is the version of this framing.
-pub const signature = "KLAY\u{1}"
+const signature = "KLAY\u{1}"
+pub const signature_size = signature.size
 const checksum_size = 4
 
 pub table Unreadable | message: Str {
@@ -19,6 +20,9 @@ pub fn encode(tables: Tables) -> List<u8> {
   file
 }
 
+// It needs only the first `signature_size` bytes of a file, and the rest may be damaged.
+pub fn begins_as_table(file: [u8]) -> Bool { file.starts_with(signature) }
+
 pub fn decode(file: [u8]) -> Tables {
   claim never panics
 
@@ -27,7 +31,7 @@ pub fn decode(file: [u8]) -> Tables {
     file.size >= 4 and file.le32(file.size - 4) == crc.crc32(0, file[..file.size - 4])
   }
 
-  if not file.starts_with(signature) { fail Unreadable.not_a_table }
+  if not begins_as_table(file) { fail Unreadable.not_a_table }
 
   end = file.size - checksum_size
   if end < signature.size or file.le32(end) != crc.crc32(0, file[..end]) { fail Unreadable.damaged }

@@ -109,22 +109,29 @@ table Trouble  | exit_code: u8 {
 
 data Failure { trouble: Trouble, message: Text }
 
+// An io.Error that isn't passed through this reaches `main`, which takes it for one in reading.
+fn write_failure(error: io.Error) -> Failure {
+  Failure { trouble: :cannot_write, message: error.unquoted() }
+}
+
 fn compile(sources: [cli.File], options: Compile) {
   layout = read_layout(sources, options.layout.map(name => read_name(name)))
-  _ = find_ways(layout)
+  check_alphabet(layout)
   warn_about_caps_lock(layout)
 
   out = options.out.path()
-  {
+  found = {
     if sources.any(file => io.is_same_file(file.path(), out)) {
       fail Failure { trouble: :cannot_start, message: "--out is one of the sources" }
     }
 
-    if io.stat(out) is some(stat) and stat.kind is :file { refuse_unless_table(options.out) }
-    io.save(out, compiled.encode(layout.tables))
+    io.stat(out)
   } catch io.Error(e) {
-    fail Failure { trouble: :cannot_write, message: e.unquoted() }
+    fail write_failure(e)
   }
+
+  if found is some(stat) and stat.kind is :file { refuse_unless_table(options.out) }
+  io.save(out, compiled.encode(layout.tables)) catch e { fail write_failure(e) }
 }
 
 fn warn_about_caps_lock(layout: Layout) {
@@ -135,40 +142,28 @@ fn warn_about_caps_lock(layout: Layout) {
   for warning in warnings.find(layout) { warn("layout {layout.tables.name} {warning}") }
 }
 
-// Only the signature is read, so that a damaged table can be compiled again. An empty file passes
+// Only the beginning is read, so that a damaged table can be compiled again. An empty file passes
 // too, since it has nothing to lose.
 fn refuse_unless_table(file: cli.File) {
-  var start = List.filled(compiled.signature.size, u8(0))
-  size = io.open(file.path()).read_at(0, edit start) catch e {
-    fail Failure { trouble: :cannot_start, message: e.unquoted() }
-  }
-
-  if size > 0 and start[..size] != compiled.signature.bytes {
+  var start = List.filled(compiled.signature_size, u8(0))
+  size = io.open(file.path()).read_at(0, edit start)
+  if size > 0 and not compiled.begins_as_table(start[..size]) {
     fail Failure { trouble: :cannot_start, message: "{file.text()} isn't a compiled table" }
   }
 }
 
 fn read_layout(sources: [cli.File], name: Str?) -> Layout {
-  {
-    var declarations = List<Declaration>()
-    for file in sources {
-      declarations.append(source.parse(file.text(), io.read_text(file.path())))
-    }
-
-    inheritance.flatten(declarations, name)
-  } catch e {
-    fail match e {
-      source.Mistake(mistake) => Failure {
-        trouble: :refused,
-        message: "{mistake.place}: {mistake.message}",
-      }
-      inheritance.NoChoice(choice) => Failure { trouble: :cannot_start, message: choice.message }
-      io.Error(error) => Failure { trouble: :cannot_start, message: error.unquoted() }
-    }
+  var declarations = List<Declaration>()
+  for file in sources {
+    declarations.append(source.parse(file.text(), io.read_text(file.path())))
   }
+
+  inheritance.flatten(declarations, name)
 }
 
-// Refuses a layout that can't type its alphabet.
+// Refuses a layout that can't type its alphabet, which only a search for the ways can tell.
+fn check_alphabet(layout: Layout) { _ = find_ways(layout) }
+
 fn find_ways(layout: Layout) -> List<Way> {
   ways.find(layout) catch e {
     message = "layout {layout.tables.name} can't type {symbols.spell_chars(e.chars)}"
@@ -188,10 +183,7 @@ fn load(file: cli.File) -> Layout {
     every char in result.tables.required { ways.can_type(result, char) }
   }
 
-  contents = io.read(file.path()) catch e {
-    fail Failure { trouble: :cannot_start, message: e.unquoted() }
-  }
-
+  contents = io.read(file.path())
   tables = compiled.decode(contents) catch e {
     fail Failure { trouble: :refused, message: "{file.text()}: {e.message}" }
   }
@@ -206,7 +198,7 @@ fn load(file: cli.File) -> Layout {
     fail Failure { trouble: :refused, message: "{file.text()}: the compiled layout {fault}" }
   }
 
-  _ = find_ways(layout)
+  check_alphabet(layout)
   layout
 }
 
@@ -217,9 +209,7 @@ fn replay(layout: Layout, arguments: [Text]) {
   io.each_stdin_line(line => {
     line_number += 1
     replay_line(layout, line.utf8_lossy(), "line {line_number}: ")
-  }) catch io.Error(e) {
-    fail Failure { trouble: :cannot_start, message: e.unquoted() }
-  }
+  })
 }
 
 // `place` begins any message about this line.
@@ -288,10 +278,7 @@ fn read_learned(only: Str?) -> Learned {
 }
 
 fn read_lesson(file: cli.File?) -> List<List<Char>> {
-  contents = io.reader_or_stdin(file?.path()).read_all() catch e {
-    fail Failure { trouble: :cannot_start, message: e.unquoted() }
-  }
-
+  contents = io.reader_or_stdin(file?.path()).read_all()
   lesson_text.read_lines(contents.utf8() else {
     name = file?.text() else "standard input"
     fail Failure { trouble: :cannot_start, message: "{name}: the text isn't UTF-8" }
@@ -300,17 +287,21 @@ fn read_lesson(file: cli.File?) -> List<List<Char>> {
 
 fn warn(message: Str) { Log.line("keylay: warning: {system.unquoted_line(message)}") }
 
+fn report(trouble: Trouble, message: Str) -> u8 {
+  io.report(trouble.exit_code, "keylay: {system.unquoted_line(message)}")
+}
+
 fn main() -> u8 {
   command = cli.read<Command>("keylay") catch e { return cli.report(e) }
   run(command) catch e {
-    match e {
-      Failure(failure) => return io.report(
-        failure.trouble.exit_code,
-        "keylay: {system.unquoted_line(failure.message)}",
-      )
+    return match e {
+      Failure(failure) => report(failure.trouble, failure.message)
+      io.Error(error) => report(:cannot_start, error.unquoted())
+      inheritance.NoChoice(choice) => report(:cannot_start, choice.message)
+      source.Mistake(mistake) => report(:refused, "{mistake.place}: {mistake.message}")
       lesson.Refused(refused) => {
         for obstacle in refused.obstacles { io.print_error(obstacle.message()) }
-        return Trouble.refused.exit_code
+        Trouble.refused.exit_code
       }
     }
   }
