@@ -128,11 +128,14 @@ pub fn Obstacle.message(self) -> Text {
   "line {@line}, column {@column}: {verb} {symbols.spell_with_code(@char)}, {@count} in all"
 }
 
+// A line's keystrokes, and where the step for each of its characters ends.
+pub data Steps { run: List<Keystroke>, ends: List<Size> }
+
 // Cuts a line's keystrokes into a step for each character that they type. A press of caps lock
 // outside a sequence goes with the next character if it turns caps lock on, and else with the last.
-pub fn split_into_steps(layout: Layout, keystrokes: [Keystroke]) -> List<[Keystroke]> {
+pub fn split_into_steps(layout: Layout, take run: List<Keystroke>) -> Steps {
   var ends = List<Size>(), typing = Typing {}, candidates = layout.accents.all_candidates()
-  for at, keystroke in keystrokes {
+  for at, keystroke in run {
     typing.press(layout, keystroke, edit candidates)
     if typing.typed.size > ends.size {
       ends.push(at + 1)
@@ -141,11 +144,16 @@ pub fn split_into_steps(layout: Layout, keystrokes: [Keystroke]) -> List<[Keystr
     }
   }
 
-  var steps = List<[Keystroke]>(), start = 0
-  for end in ends {
-    steps.push(keystrokes[start..end])
+  Steps { run, ends }
+}
+
+// Returns each step's share of the run, or of any list that has an item for each keystroke.
+pub fn Steps.cut<T>(self, items: [T]) -> List<[T]> {
+  var pieces = List<[T]>(), start = 0
+  for end in @ends {
+    pieces.push(items[start..end])
     start = end
   }
 
-  steps
+  pieces
 }

@@ -7,7 +7,7 @@ fn steps_of(words: Str) -> List<Text> {
   layout =
     Layout(tables_of(["a", "dead:^"], "aA", [sequence("dead:^ a", 'â'), sequence("dead:^ A", 'Â')]))
   keystrokes = keystrokes_of(words)
-  split_into_steps(layout, keystrokes).map(step => keys.spell_keystrokes(step))
+  split_into_steps(layout, keystrokes).cut(keystrokes).map(step => keys.spell_keystrokes(step))
 }
 
 test "caps lock goes with the next character as it's turned on, and with the last as it's turned off" {
@@ -30,7 +30,7 @@ test "the steps are the line's keystrokes, and each types its own character" (se
   line = List.filled_by(rng.below(30), _ => typeable[rng.below(typeable.size)])
   keystrokes = plan(layout, whole_keyboard, [line])[0]
   var keyboard = Keyboard {}, joined = List<Keystroke>()
-  for at, step in split_into_steps(layout, keystrokes) {
+  for at, step in split_into_steps(layout, keystrokes).cut(keystrokes) {
     expect not (step[0] is :caps_lock and keyboard.is_caps_on)
     for keystroke in step { keyboard.press(tables, keystroke) }
     expect keyboard.typed == line[..at + 1] and keyboard.waiting.is_empty()

@@ -238,34 +238,22 @@ fn print_lesson(table: cli.File, file: cli.File?, options: Lesson) {
   known = read_learned(options.only)
   layout = load(table)
   lines = read_lesson(file)
-  for row, keystrokes in lesson.plan(layout, known, lines) {
-    if options.quick {
-      print_quick_line(layout, lines[row], keystrokes, options.steps)
-    } else if options.steps {
-      for at, step in lesson.split_into_steps(layout, keystrokes) {
-        print_row(lines[row][at], step)
-      }
-
-      Console.print("")
+  runs = lesson.plan(layout, known, lines)
+  for at, run in take runs {
+    if options.steps {
+      var steps = lesson.split_into_steps(layout, run)
+      if options.quick { steps = quick.shorten_steps(layout, steps) }
+      print_worksheet(lines[at], steps)
     } else {
-      Console.print(keys.spell_keystrokes(keystrokes))
+      print_run(if options.quick { quick.shorten(layout, run) } else { run })
     }
   }
 }
 
-// The rows are cut from the usual keystrokes, since the next key may be what types a lone accent.
-fn print_quick_line(layout: Layout, line: [Char], keystrokes: [Keystroke], is_worksheet: Bool) {
-  skips = quick.find_skips(layout, keystrokes)
-  if not is_worksheet {
-    return Console.print(keys.spell_keystrokes(quick.without(keystrokes, skips)))
-  }
+fn print_run(run: [Keystroke]) { Console.print(keys.spell_keystrokes(run)) }
 
-  var start = 0
-  for at, step in lesson.split_into_steps(layout, keystrokes) {
-    print_row(line[at], quick.without(step, skips[start..start + step.size]))
-    start += step.size
-  }
-
+fn print_worksheet(line: [Char], steps: lesson.Steps) {
+  for at, step in steps.cut(steps.run) { print_row(line[at], step) }
   Console.print("")
 }
 

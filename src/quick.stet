@@ -8,8 +8,27 @@ part proofs/quick
 import ./accents { Candidates }
 import ./keys { Keystroke }
 import ./layout { Layout }
+import ./lesson { Steps }
 import ./typing { Typing }
 import ./typing_rules { Page, leaves_caps_on, page_of, symbols_given }
+
+// Returns the run without the presses that it doesn't need.
+pub fn shorten(layout: Layout, run: [Keystroke]) -> List<Keystroke> {
+  without(run, find_skips(layout, run))
+}
+
+// Leaves the same presses out of a run's steps. Those can't be found after it's shortened, since it
+// may then be the next character's key that types a lone accent.
+pub fn shorten_steps(layout: Layout, steps: Steps) -> Steps {
+  skips = find_skips(layout, steps.run)
+  var ends = List<Size>(), kept = 0
+  for step in steps.cut(skips) {
+    kept += step.count(is_skipped => not is_skipped)
+    ends.push(kept)
+  }
+
+  Steps { run: without(steps.run, skips), ends }
+}
 
 // The keystrokes that aren't skipped, in their order.
 spec fn kept_of(run: [Keystroke], skips: [Bool]) -> [Keystroke] {
@@ -28,7 +47,7 @@ spec fn is_lone_space(layout: Layout, run: [Keystroke], at: Int) -> Bool {
 }
 
 // Says for each keystroke whether it's left out.
-pub fn find_skips(layout: Layout, run: [Keystroke]) -> List<Bool> {
+fn find_skips(layout: Layout, run: [Keystroke]) -> List<Bool> {
   spec sequences = layout.tables.sequences
   claim result.size == run.size
   claim every at, is_skipped in result {
@@ -73,7 +92,7 @@ pub fn find_skips(layout: Layout, run: [Keystroke]) -> List<Bool> {
 }
 
 // Returns the keystrokes that aren't left out.
-pub fn without(run: [Keystroke], skips: [Bool]) -> List<Keystroke> {
+fn without(run: [Keystroke], skips: [Bool]) -> List<Keystroke> {
   require skips.size == run.size
   claim result == kept_of(run, skips)
 

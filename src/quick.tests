@@ -3,7 +3,6 @@ import ./accents { Sequence }
 import ./helpers { sequence, symbols_of, tables_of }
 import ./layout { Tables }
 import ./learned { whole_keyboard }
-import ./lesson
 import ./model { Keyboard }
 import ./pairs { Pair }
 import ./planner { Planner }
@@ -23,7 +22,7 @@ fn accents_and(more: [Sequence] = [], space_bar: Str = "U+0020") -> Tables {
 fn quickly(tables: Tables, line: Str) -> Text {
   layout = Layout(tables)
   run = lesson.plan(layout, whole_keyboard, [line.char_list()])[0]
-  keys.spell_keystrokes(without(run, find_skips(layout, run)))
+  keys.spell_keystrokes(shorten(layout, run))
 }
 
 expect keys.position_name(keys.space_bar) == "space"
@@ -135,6 +134,6 @@ test "on random layouts, a space bar stays only if the line needs it" (seed: u64
   for _ in 0..20 {
     line = List.filled_by(rng.below(9), _ => typeable[rng.below(typeable.size)])
     run = planner.keystrokes_for(line) else panic("each character can be typed")
-    expect without(run, find_skips(layout, run)) == quickest_run(tables, run, line)
+    expect shorten(layout, run) == quickest_run(tables, run, line)
   }
 }
