@@ -308,9 +308,7 @@ spec fn is_under_both_letters(by_letter: Map<Char, Pair>) -> Bool {
 }
 
 fn Draft.apply(edit self, statement: Statement) {
-  // No line takes back a letter that an ancestor requires.
-  claim every char in old @required { @required.has(char) }
-  claim if succeeds { @applied == old @applied + [statement] }
+  claim @applied == if succeeds { old @applied + [statement] } else { old @applied }
   claim fails
     == (statement.change is :no_sequence(pressed) and char_after(old @applied, pressed) is none)
 

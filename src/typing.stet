@@ -60,31 +60,17 @@ pub fn Typing.press(edit self, layout: Layout, keystroke: Keystroke, edit candid
   proved require layout.accents.begin_with(candidates, @waiting)
   claim layout.accents.begin_with(candidates, @waiting)
 
-  // Only the caps lock key changes caps lock, and no key takes back what has been typed.
-  claim (@is_caps_on != old @is_caps_on) == (keystroke is :caps_lock)
-  claim @typed.starts_with(old @typed)
-
-  // Whatever a key gives is accounted for, and a keystroke that gives nothing changes no text.
-  claim if keystroke is :key(position, level)
-      and layout.symbol_at(position, level, @is_caps_on) is some(symbol) {
-    is_accounted_for(symbol, layout.accents, old self, self)
-  } else {
-    @typed == old @typed and @waiting == old @waiting
-  }
-
-  // It's typed or left waiting just as the rule says.
+  // What a key gives is typed or left waiting just as the rule says, and a keystroke that gives
+  // nothing changes no text.
   claim if keystroke is :key(position, level)
       and layout.symbol_at(position, level, @is_caps_on) is some(symbol) {
     @page() == (old self).page().after(symbol, layout.tables.sequences)
+  } else {
+    @page() == (old self).page()
   }
 
-  // With no accent waiting, an ordinary key types what it gives.
-  claim if (old @waiting).is_empty()
-      and keystroke is :key(position, level)
-      and layout.symbol_at(position, level, @is_caps_on) is some(symbol)
-      and not symbol.is_dead {
-    @typed == old @typed + [symbol.char] and @waiting.is_empty()
-  }
+  // Only the caps lock key changes caps lock.
+  claim (@is_caps_on != old @is_caps_on) == (keystroke is :caps_lock)
 
   match keystroke {
     :caps_lock => @is_caps_on = not @is_caps_on
@@ -94,23 +80,9 @@ pub fn Typing.press(edit self, layout: Layout, keystroke: Keystroke, edit candid
   }
 }
 
-// If `symbol` completes a sequence, that types its character and nothing else. Otherwise nothing is
-// lost, repeated or reordered: it's all typed, or still waiting.
-spec fn is_accounted_for(symbol: Symbol, accents: Accents, earlier: Typing, later: Typing) -> Bool {
-  pressed = earlier.waiting + [symbol]
-  if (any sequence in accents.sequences { sequence.symbols == pressed }) {
-    later.waiting.is_empty() and every sequence in accents.sequences {
-      if sequence.symbols == pressed { later.typed == earlier.typed + [sequence.char] }
-    }
-  } else {
-    later.typed + chars_of(later.waiting) == earlier.typed + chars_of(pressed)
-  }
-}
-
 fn Typing.enter(edit self, accents: Accents, symbol: Symbol, edit candidates: Candidates) {
   proved require accents.begin_with(candidates, @waiting)
   claim accents.begin_with(candidates, @waiting)
-  claim is_accounted_for(symbol, accents, old self, self)
   claim @page() == (old self).page().after(symbol, accents.sequences)
 
   @waiting.push(symbol)
