@@ -5,7 +5,7 @@ import ./learned { Learned }
 import ./lesson_rules { can_teach, is_easiest, uses_only }
 import ./planner { Planner }
 import ./symbols
-import ./typing { Typing }
+import ./typing { Keyboard }
 import ./typing_rules { Page, leaves_caps_on, page_of, symbols_given }
 import ./ways
 
@@ -134,9 +134,10 @@ pub data Steps { run: List<Keystroke>, ends: List<Size> }
 // Cuts a line's keystrokes into a step for each character that they type. A press of caps lock
 // outside a sequence goes with the next character if it turns caps lock on, and else with the last.
 pub fn split_into_steps(layout: Layout, take run: List<Keystroke>) -> Steps {
-  var ends = List<Size>(), typing = Typing {}, candidates = layout.accents.all_candidates()
+  var ends = List<Size>(), keyboard = Keyboard(layout)
   for at, keystroke in run {
-    typing.press(layout, keystroke, edit candidates)
+    keyboard.press(keystroke)
+    typing = keyboard.typing
     if typing.typed.size > ends.size {
       ends.push(at + 1)
     } else if keystroke is :caps_lock and not typing.is_caps_on and typing.waiting.is_empty() {

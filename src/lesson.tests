@@ -1,7 +1,7 @@
 import random
 import ./helpers { keystrokes_of, sequence, tables_of }
 import ./learned { whole_keyboard }
-import ./model { Keyboard }
+import ./model { PlainKeyboard }
 
 fn steps_of(words: Str) -> List<Text> {
   layout =
@@ -29,7 +29,7 @@ test "the steps are the line's keystrokes, and each types its own character" (se
 
   line = List.filled_by(rng.below(30), _ => typeable[rng.below(typeable.size)])
   keystrokes = plan(layout, whole_keyboard, [line])[0]
-  var keyboard = Keyboard {}, joined = List<Keystroke>()
+  var keyboard = PlainKeyboard {}, joined = List<Keystroke>()
   for at, step in split_into_steps(layout, keystrokes).cut(keystrokes) {
     expect not (step[0] is :caps_lock and keyboard.is_caps_on)
     for keystroke in step { keyboard.press(tables, keystroke) }
@@ -38,5 +38,5 @@ test "the steps are the line's keystrokes, and each types its own character" (se
     joined.extend(step)
   }
 
-  expect joined == keystrokes and keyboard == Keyboard { typed: line }
+  expect joined == keystrokes and keyboard == PlainKeyboard { typed: line }
 }

@@ -7,9 +7,13 @@ import ./keys { Keystroke, Level }
 import ./layout { Tables }
 import ./symbols { Symbol }
 
-pub data Keyboard { typed: List<Char> = [], waiting: List<Symbol> = [], is_caps_on: Bool = false }
+pub data PlainKeyboard {
+  typed: List<Char> = [],
+  waiting: List<Symbol> = [],
+  is_caps_on: Bool = false,
+}
 
-pub fn Keyboard.press(edit self, tables: Tables, keystroke: Keystroke) {
+pub fn PlainKeyboard.press(edit self, tables: Tables, keystroke: Keystroke) {
   if keystroke is :caps_lock { @is_caps_on = not @is_caps_on }
   symbol = @symbol_for(tables, keystroke) else return
   pressed = @waiting + [symbol]
@@ -26,13 +30,13 @@ pub fn Keyboard.press(edit self, tables: Tables, keystroke: Keystroke) {
 }
 
 // Returns true if the keystroke would leave a waiting accent with no sequence that fits.
-pub fn Keyboard.would_misfit(self, tables: Tables, keystroke: Keystroke) -> Bool {
+pub fn PlainKeyboard.would_misfit(self, tables: Tables, keystroke: Keystroke) -> Bool {
   symbol = @symbol_for(tables, keystroke) else return false
   not @waiting.is_empty()
     and not tables.sequences.any(known => known.symbols.starts_with(@waiting + [symbol]))
 }
 
-fn Keyboard.symbol_for(self, tables: Tables, keystroke: Keystroke) -> Symbol? {
+fn PlainKeyboard.symbol_for(self, tables: Tables, keystroke: Keystroke) -> Symbol? {
   :key(position, level) = keystroke else return none
   carried = try tables.keys[position][Int(level)]
   if @is_caps_on and not carried.is_dead {

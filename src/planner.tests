@@ -2,7 +2,7 @@ import random
 import ./helpers { sequence, tables_of }
 import ./layout { Tables }
 import ./learned { whole_keyboard }
-import ./model { Keyboard }
+import ./model { PlainKeyboard }
 
 fn planned(tables: Tables, line: Str, only: Str? = none) -> Text? {
   known = if only is some(list) { learned.parse(list) } else { whole_keyboard }
@@ -78,10 +78,10 @@ fn easiest_run(tables: Tables, listed: [Text], line: [Char]) -> Text? {
   choices = model.keystrokes_on(tables)
     .filter(keystroke => { keystroke.spelled().split('+').all(part => listed.has(part)) })
 
-  var reached = Map.of_pairs([(Keyboard {}, Run {})]), done = Set<Keyboard>()
+  var reached = Map.of_pairs([(PlainKeyboard {}, Run {})]), done = Set<PlainKeyboard>()
   while reached.entry_list().min_by(entry => entry.value) is some(entry) {
     (before, run) = (entry.key, entry.value)
-    if before == Keyboard { typed: line } { return run.words.join(" ") }
+    if before == PlainKeyboard { typed: line } { return run.words.join(" ") }
 
     _ = reached.swap_remove(before)
     done.add(before)

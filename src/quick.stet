@@ -5,11 +5,10 @@
 // key. So each shortcut is tried on the keyboard, beside the keystrokes that it would replace.
 part proofs/quick
 
-import ./accents { Candidates }
 import ./keys { Keystroke }
 import ./layout { Layout }
 import ./lesson { Steps }
-import ./typing { Typing }
+import ./typing { Keyboard }
 import ./typing_rules { Page, leaves_caps_on, page_of, symbols_given }
 
 // Returns the run without the presses that it doesn't need.
@@ -60,16 +59,15 @@ fn find_skips(layout: Layout, run: [Keystroke]) -> List<Bool> {
   claim leaves_caps_on(kept_of(run, result)) == leaves_caps_on(run)
 
   lone_spaces = find_lone_spaces(layout, run)
-  var skips = List<Bool>(), typing = Typing {}, candidates = layout.accents.all_candidates()
+  var skips = List<Bool>(), keyboard = Keyboard(layout)
   while skips.size < run.size {
     // The keyboard follows the usual keystrokes, and the quick ones so far lead to the same state.
-    invariant state_of(typing) == after_keys(layout, at_rest(), run[..skips.size])
+    invariant state_of(keyboard) == after_keys(layout, at_rest(), run[..skips.size])
     invariant changes_nothing(layout, at_rest(), run[..skips.size], skips)
 
     start = skips.size
     if lone_spaces[start]
-        and try_shortcut(layout, typing, candidates, run[start..], lone_spaces[start..])
-          is some(size) {
+        and try_shortcut(keyboard, run[start..], lone_spaces[start..]) is some(size) {
       skips.extend(lone_spaces[start..start + size])
     } else {
       skips.push(false)
@@ -77,9 +75,9 @@ fn find_skips(layout: Layout, run: [Keystroke]) -> List<Bool> {
 
     proof shortcuts_join(layout, run[..skips.size], skips, start)
     for at in start..skips.size {
-      invariant state_of(typing) == after_keys(layout, at_rest(), run[..at])
+      invariant state_of(keyboard) == after_keys(layout, at_rest(), run[..at])
 
-      typing.press(layout, run[at], edit candidates)
+      keyboard.press(run[at])
     }
   }
 
@@ -109,21 +107,21 @@ fn find_lone_spaces(layout: Layout, run: [Keystroke]) -> List<Bool> {
   claim result.size == run.size
   claim every at, is_marked in result { is_marked == is_lone_space(layout, run, at) }
 
-  var marks = List<Bool>(), typing = Typing {}, candidates = layout.accents.all_candidates()
+  var marks = List<Bool>(), keyboard = Keyboard(layout)
   for at, keystroke in run {
     invariant marks.size == at
     invariant every done, is_marked in marks { is_marked == is_lone_space(layout, run, done) }
-    invariant typing.page() == page_of(symbols_given(layout, run[..at]), layout.tables.sequences)
-    invariant typing.is_caps_on == leaves_caps_on(run[..at])
-    invariant layout.accents.begin_with(candidates, typing.waiting)
+    invariant keyboard.typing.page()
+      == page_of(symbols_given(layout, run[..at]), layout.tables.sequences)
+    invariant keyboard.typing.is_caps_on == leaves_caps_on(run[..at])
 
-    lone_accent: Char? = if typing.waiting is [accent] { accent.char } else { none }
-    typed_before = typing.typed.size
-    typing.press(layout, keystroke, edit candidates)
+    lone_accent: Char? = if keyboard.typing.waiting is [accent] { accent.char } else { none }
+    typed_before = keyboard.typing.typed.size
+    keyboard.press(keystroke)
     marks.push(
       keystroke is :key(keys.space_bar, _)
-        and typing.waiting.is_empty()
-        and typing.typed[typed_before..] is [char]
+        and keyboard.typing.waiting.is_empty()
+        and keyboard.typing.typed[typed_before..] is [char]
         and lone_accent == char
     )
   }
@@ -133,37 +131,29 @@ fn find_lone_spaces(layout: Layout, run: [Keystroke]) -> List<Bool> {
 
 // Goes on from `start` without the marked keystrokes, until the waiting accent is typed or used. If
 // the keyboard is then just as it would be with them, returns how many keystrokes that took.
-fn try_shortcut(
-  layout: Layout,
-  start: Typing,
-  candidates: Candidates,
-  run: [Keystroke],
-  skips: [Bool],
-) -> Size? {
-  proved require skips.size == run.size, layout.accents.begin_with(candidates, start.waiting)
+fn try_shortcut(start: Keyboard, run: [Keystroke], skips: [Bool]) -> Size? {
+  spec layout = start.layout
+  proved require skips.size == run.size
   claim if result is some(size) {
     1 <= size <= run.size and changes_nothing(layout, state_of(start), run[..size], skips[..size])
   }
 
-  spec blank = State { page: Page { waiting: start.waiting }, is_caps_on: start.is_caps_on }
-  var usual = Typing { waiting: start.waiting, is_caps_on: start.is_caps_on }, quick = copy usual
-  var usual_candidates = candidates, quick_candidates = candidates
+  var usual = start.on_blank_page(), quick = start.on_blank_page()
+  spec blank = state_of(usual)
   for at, keystroke in run {
     invariant state_of(usual) == after_keys(layout, blank, run[..at])
     invariant state_of(quick) == after_keys(layout, blank, kept_of(run[..at], skips))
-    invariant layout.accents.begin_with(usual_candidates, usual.waiting)
-    invariant layout.accents.begin_with(quick_candidates, quick.waiting)
 
-    usual.press(layout, keystroke, edit usual_candidates)
-    if not skips[at] { quick.press(layout, keystroke, edit quick_candidates) }
+    usual.press(keystroke)
+    if not skips[at] { quick.press(keystroke) }
     proof {
       later_skips_are_ignored(run[..at + 1], skips, skips[..at + 1])
       earlier_text_is_ignored(layout, state_of(start), run[..at + 1])
       earlier_text_is_ignored(layout, state_of(start), kept_of(run[..at + 1], skips))
     }
 
-    if not quick.typed.is_empty() {
-      return if quick == usual { at + 1 } else { none }
+    if not quick.typing.typed.is_empty() {
+      return if quick.typing == usual.typing { at + 1 } else { none }
     }
   }
 

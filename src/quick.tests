@@ -3,7 +3,7 @@ import ./accents { Sequence }
 import ./helpers { sequence, symbols_of, tables_of }
 import ./layout { Tables }
 import ./learned { whole_keyboard }
-import ./model { Keyboard }
+import ./model { PlainKeyboard }
 import ./pairs { Pair }
 import ./planner { Planner }
 import ./symbols
@@ -83,13 +83,14 @@ test "the space bar is left out at any level, and no other key is" {
 // The ticket's rule, on the plain keyboard: the places where the space bar follows a dead key, and
 // the two type that accent.
 fn spaces_after_accents(tables: Tables, run: [Keystroke]) -> List<Int> {
-  var keyboard = Keyboard {}, places = List<Int>()
+  var keyboard = PlainKeyboard {}, places = List<Int>()
   for at, keystroke in run {
     before = copy keyboard
     keyboard.press(tables, keystroke)
     if keystroke.spelled().ends_with("space")
         and before.waiting is [accent]
-        and keyboard == Keyboard { ..before, typed: before.typed + [accent.char], waiting: [] } {
+        and keyboard
+          == PlainKeyboard { ..before, typed: before.typed + [accent.char], waiting: [] } {
       places.push(at)
     }
   }
@@ -101,14 +102,14 @@ fn spaces_after_accents(tables: Tables, run: [Keystroke]) -> List<Int> {
 fn quickest_run(tables: Tables, run: [Keystroke], line: [Char]) -> List<Keystroke> {
   places = spaces_after_accents(tables, run).reversed()
   for choice in reverse 0..1 << places.size {
-    var keyboard = Keyboard {}, kept = List<Keystroke>()
+    var keyboard = PlainKeyboard {}, kept = List<Keystroke>()
     for at, keystroke in run {
       if places.find(at) is some(bit) and ((choice >> bit) & 1) == 1 { continue }
       keyboard.press(tables, keystroke)
       kept.push(keystroke)
     }
 
-    if keyboard == Keyboard { typed: line } { return kept }
+    if keyboard == PlainKeyboard { typed: line } { return kept }
   }
 
   panic("the whole run types the line")

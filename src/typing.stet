@@ -1,10 +1,11 @@
 // Turns keystrokes into text.
-import ./accents { Accents, Candidates }
+import ./accents { Candidates }
 import ./keys { Keystroke }
 import ./layout { Layout }
 import ./symbols { Symbol }
 import ./typing_rules { Page, chars_of, leaves_caps_on, may_wait, page_of, symbols_given }
 
+// What some keystrokes have come to.
 pub data Typing {
   typed: List<Char> = [],
   waiting: List<Symbol> = [],  // A dead key, and what has followed it so far.
@@ -37,12 +38,12 @@ pub fn replay(layout: Layout, keystrokes: [Keystroke]) -> Typing {
   // A line with no dead key types just what its keys give.
   claim if (every symbol in given { not symbol.is_dead }) { result.typed == chars_of(given) }
 
-  var typing = Typing {}, candidates = layout.accents.all_candidates()
+  var keyboard = Keyboard(layout)
   for at, keystroke in keystrokes {
-    invariant typing.page() == page_of(symbols_given(layout, keystrokes[..at]), sequences)
-    invariant typing.is_caps_on == leaves_caps_on(keystrokes[..at])
+    invariant keyboard.typing.page() == page_of(symbols_given(layout, keystrokes[..at]), sequences)
+    invariant keyboard.typing.is_caps_on == leaves_caps_on(keystrokes[..at])
 
-    typing.press(layout, keystroke, edit candidates)
+    keyboard.press(keystroke)
   }
 
   // The last three claims hold of any page that the rule makes, by one lemma each.
@@ -52,59 +53,78 @@ pub fn replay(layout: Layout, keystrokes: [Keystroke]) -> Typing {
     typing_rules.letters_type_themselves(given, sequences)
   }
 
-  typing
+  keyboard.typing
 }
 
-// `candidates` is kept as the sequences that begin with what's waiting.
-pub fn Typing.press(edit self, layout: Layout, keystroke: Keystroke, edit candidates: Candidates) {
-  proved require layout.accents.begin_with(candidates, @waiting)
-  claim layout.accents.begin_with(candidates, @waiting)
+// A layout in use. The candidates are its sequences that begin with what's waiting.
+pub type Keyboard {
+  pub readonly layout: read Layout,
+  pub readonly typing: Typing,
+  candidates: Candidates,
+}
+  claim @layout.accents.begin_with(@candidates, @typing.waiting)
 
+// It starts with caps lock off and no accent waiting.
+pub fn Keyboard.new(layout: Layout) -> Keyboard {
+  claim identical(result.layout, layout) and result.typing == Typing {}
+
+  Keyboard { layout, typing: Typing {}, candidates: layout.accents.all_candidates() }
+}
+
+// Returns a keyboard in the same state, but for the text that has been typed.
+pub fn Keyboard.on_blank_page(self) -> Keyboard {
+  claim identical(result.layout, @layout) and result.typing == Typing { ..@typing, typed: [] }
+
+  typing = Typing { waiting: @typing.waiting, is_caps_on: @typing.is_caps_on }
+  Keyboard { layout: @layout, typing, candidates: @candidates }
+}
+
+pub fn Keyboard.press(edit self, keystroke: Keystroke) {
   // What a key gives is typed or left waiting just as the rule says, and a keystroke that gives
   // nothing changes no text.
   claim if keystroke is :key(position, level)
-      and layout.symbol_at(position, level, @is_caps_on) is some(symbol) {
-    @page() == (old self).page().after(symbol, layout.tables.sequences)
+      and @layout.symbol_at(position, level, @typing.is_caps_on) is some(symbol) {
+    @typing.page() == (old @typing).page().after(symbol, @layout.tables.sequences)
   } else {
-    @page() == (old self).page()
+    @typing.page() == (old @typing).page()
   }
 
   // Only the caps lock key changes caps lock.
-  claim (@is_caps_on != old @is_caps_on) == (keystroke is :caps_lock)
+  claim (@typing.is_caps_on != old @typing.is_caps_on) == (keystroke is :caps_lock)
 
   match keystroke {
-    :caps_lock => @is_caps_on = not @is_caps_on
-    :key(position, level) => if layout.symbol_at(position, level, @is_caps_on) is some(symbol) {
-      @enter(layout.accents, symbol, edit candidates)
-    }
+    :caps_lock => @typing.is_caps_on = not @typing.is_caps_on
+    :key(position, level) =>
+      @enter(@layout.symbol_at(position, level, @typing.is_caps_on) else return)
   }
 }
 
-fn Typing.enter(edit self, accents: Accents, symbol: Symbol, edit candidates: Candidates) {
-  proved require accents.begin_with(candidates, @waiting)
-  claim accents.begin_with(candidates, @waiting)
-  claim @page() == (old self).page().after(symbol, accents.sequences)
+fn Keyboard.enter(edit self, symbol: Symbol) {
+  claim @typing.page() == (old @typing).page().after(symbol, @layout.accents.sequences)
 
-  @waiting.push(symbol)
-  candidates = accents.narrow(candidates, @waiting)
-  match accents.progress(candidates, @waiting) {
+  accents = @layout.accents
+  edit typed = @typing.typed
+  edit waiting = @typing.waiting
+  waiting.push(symbol)
+  @candidates = accents.narrow(@candidates, waiting)
+  match accents.progress(@candidates, waiting) {
     :begun => {}
     :complete(char) => {
-      @typed.push(char)
-      @waiting.clear()
-      candidates = accents.all_candidates()
+      typed.push(char)
+      waiting.clear()
+      @candidates = accents.all_candidates()
     }
     :unknown => {
       // No sequence goes this way, so what was waiting is typed as it looks, and this key starts
       // over.
-      @typed.append(@waiting[..@waiting.size - 1].map(earlier => earlier.char))
-      @waiting.clear()
-      candidates = accents.all_candidates()
+      typed.append(waiting[..waiting.size - 1].map(earlier => earlier.char))
+      waiting.clear()
+      @candidates = accents.all_candidates()
       if symbol.is_dead {
-        @waiting.push(symbol)
-        candidates = accents.narrow(candidates, @waiting)
+        waiting.push(symbol)
+        @candidates = accents.narrow(@candidates, waiting)
       } else {
-        @typed.push(symbol.char)
+        typed.push(symbol.char)
       }
     }
   }

@@ -1,6 +1,6 @@
 import random
 import ./helpers { keystrokes_of, sequence, symbols_of, tables_of }
-import ./model { Keyboard }
+import ./model { PlainKeyboard }
 
 fn sample() -> Layout {
   Layout(
@@ -58,7 +58,7 @@ test "an accent waits for as long as a sequence may follow, and no longer" {
 }
 
 test "a line does what it does on a plain keyboard, at every keystroke" (seed: u64) {
-  var rng = random.new(seed), keyboard = Keyboard {}, line = List<Keystroke>()
+  var rng = random.new(seed), keyboard = PlainKeyboard {}, line = List<Keystroke>()
   tables = model.random_tables(edit rng)
   layout = Layout(tables)
   choices = model.keystrokes_on(tables)
@@ -66,7 +66,7 @@ test "a line does what it does on a plain keyboard, at every keystroke" (seed: u
     keystroke = choices[rng.below(choices.size)]
     line.push(keystroke)
     keyboard.press(tables, keystroke)
-    Keyboard { typed, waiting, is_caps_on } = keyboard
+    PlainKeyboard { typed, waiting, is_caps_on } = keyboard
     expect replay(layout, line) == Typing { typed, waiting, is_caps_on }
   }
 }

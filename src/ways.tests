@@ -1,7 +1,7 @@
 import random
 import ./helpers { sequence, tables_of }
 import ./layout { Tables }
-import ./model { Keyboard }
+import ./model { PlainKeyboard }
 import ./turkish { DotsMixed }
 
 fn spelled_ways(tables: Tables) -> List<Text> {
@@ -83,13 +83,13 @@ fn modifiers_in(keystrokes: [Keystroke]) -> Int {
 // those.
 fn least_efforts(tables: Tables) -> Map<Char, (Int, Int)> {
   choices = model.keystrokes_on(tables).map(keystroke => (keystroke, modifiers_in([keystroke])))
-  var least = Map<Char, (Int, Int)>(), seen = Set<Keyboard>(), count = 0
-  var reached = Map.of_pairs([(Keyboard {}, 0)])
+  var least = Map<Char, (Int, Int)>(), seen = Set<PlainKeyboard>(), count = 0
+  var reached = Map.of_pairs([(PlainKeyboard {}, 0)])
   while not reached.is_empty() {
     seen.extend(reached.keys())
-    var next = Map<Keyboard, Int>()
+    var next = Map<PlainKeyboard, Int>()
     for before, held in reached {
-      if before.typed is [char] and before == Keyboard { typed: [char] } {
+      if before.typed is [char] and before == PlainKeyboard { typed: [char] } {
         least[char] = (count, held)
       }
 
@@ -127,9 +127,9 @@ fn expect_best_ways(tables: Tables) {
     keystrokes = find(layout)[0].keystrokes
     expect (keystrokes.size, modifiers_in(keystrokes)) == best
 
-    var keyboard = Keyboard {}
+    var keyboard = PlainKeyboard {}
     for keystroke in keystrokes { keyboard.press(tables, keystroke) }
-    expect keyboard == Keyboard { typed: [char] }
+    expect keyboard == PlainKeyboard { typed: [char] }
   }
 }
 

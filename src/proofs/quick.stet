@@ -5,8 +5,8 @@ spec data State { page: Page, is_caps_on: Bool }
 
 spec fn at_rest() -> State { State { page: Page {}, is_caps_on: false } }
 
-spec fn state_of(typing: Typing) -> State {
-  State { page: typing.page(), is_caps_on: typing.is_caps_on }
+spec fn state_of(keyboard: Keyboard) -> State {
+  State { page: keyboard.typing.page(), is_caps_on: keyboard.typing.is_caps_on }
 }
 
 spec fn State.then(self, layout: Layout, keystroke: Keystroke) -> State {
