@@ -90,8 +90,8 @@ proof fn between(first: [Symbol], middle: [Symbol], last: [Symbol]) {
   claim if first <= middle <= last and first.starts_with(last) { first == middle }
 }
 
-// The run of sequences that some symbols could still become. Narrowing it a symbol at a time means
-// that a keystroke needn't look again at all those before it.
+// The range of sequences that some symbols could still become. Narrowing it a symbol at a time
+// means that a keystroke needn't look again at all those before it.
 pub data Candidates { start: Size, end: Size }
 
 // The candidates are just the sequences that begin with `pressed`.
@@ -116,9 +116,9 @@ pub fn Accents.narrow(self, candidates: Candidates, pressed: [Symbol]) -> Candid
   symbol = pressed[depth]
 
   // The candidates agree up to `depth`, so they're in the order of their symbols there.
-  run = @sequences[candidates.start..candidates.end]
-  before = run.partition_point(one => one.symbols.size <= depth or one.symbols[depth] < symbol)
-  through = run.partition_point(one => one.symbols.size <= depth or one.symbols[depth] <= symbol)
+  alike = @sequences[candidates.start..candidates.end]
+  before = alike.partition_point(one => one.symbols.size <= depth or one.symbols[depth] < symbol)
+  through = alike.partition_point(one => one.symbols.size <= depth or one.symbols[depth] <= symbol)
   Candidates { start: candidates.start + before, end: candidates.start + through }
 }
 

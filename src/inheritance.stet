@@ -27,9 +27,9 @@ pub fn flatten(declarations: [Declaration], name: Str?) -> Layout {
   claim if succeeds { is_meant(result.tables.name, name, declarations) }
 
   // Unless a layout is asked for by name, none that was written is passed over.
-  claim every family: List<Int> {
-    if succeeds and name is none and is_lineage(family, result.tables.name, declarations) {
-      has_everyone(family, declarations)
+  claim every lineage: List<Int> {
+    if succeeds and name is none and is_lineage(lineage, result.tables.name, declarations) {
+      has_everyone(lineage, declarations)
     }
   }
 
@@ -37,34 +37,34 @@ pub fn flatten(declarations: [Declaration], name: Str?) -> Layout {
   // fault. An ancestor's sequences may clash, and its pairs may confuse the two kinds of i, as long
   // as those that are left don't.
   claim every wanted in declarations {
-    every family: List<Int> {
+    every lineage: List<Int> {
       if names_differ(declarations)
-          and is_lineage(family, wanted.name, declarations)
-          and (name == wanted.name or (name is none and has_everyone(family, declarations)))
-          and are_consistent(lines_of(family, declarations)) {
+          and is_lineage(lineage, wanted.name, declarations)
+          and (name == wanted.name or (name is none and has_everyone(lineage, declarations)))
+          and are_consistent(lines_of(lineage, declarations)) {
         succeeds
       }
     }
   }
 
   prove every wanted in declarations {
-    every family: List<Int> {
+    every lineage: List<Int> {
       if names_differ(declarations)
-          and is_lineage(family, wanted.name, declarations)
-          and has_everyone(family, declarations) {
+          and is_lineage(lineage, wanted.name, declarations)
+          and has_everyone(lineage, declarations) {
         is_the_only_choice(wanted.name, none, declarations)
       }
     }
   } by {
-    the_heir_of_all_is_the_only_choice(family, wanted.name, declarations)
+    the_heir_of_all_is_the_only_choice(lineage, wanted.name, declarations)
   }
 
   indexes = index_by_name(declarations)
   chosen = choose(declarations, name)
-  ancestry = lineage(declarations, indexes, chosen)
-  if name is none { refuse_other_circles(declarations, ancestry) }
+  lineage = find_lineage(declarations, indexes, chosen)
+  if name is none { refuse_other_circles(declarations, lineage) }
 
-  draft = apply_all(declarations, ancestry)
+  draft = apply_all(declarations, lineage)
   Layout(draft.tables(declarations[chosen].name)) catch e {
     match e {
       accents.Ambiguous(clash) => fail draft.explain(clash)
@@ -82,11 +82,11 @@ pub fn flatten(declarations: [Declaration], name: Str?) -> Layout {
 pub proof fn ancestors_letters_are_required(
   declarations: [Declaration],
   name: Str?,
-  family: [Int],
+  lineage: [Int],
 ) {
   claim if flatten(declarations, name) returns heir
-      and is_lineage(family, heir.tables.name, declarations) {
-    every at in family {
+      and is_lineage(lineage, heir.tables.name, declarations) {
+    every at in lineage {
       every line in declarations[at].statements {
         if line.change is :required(chars) {
           every char in chars { heir.tables.required.has(char) }
@@ -96,9 +96,9 @@ pub proof fn ancestors_letters_are_required(
   }
 
   if flatten(declarations, name) returns heir
-      and is_lineage(family, heir.tables.name, declarations) {
-    made_by_its_lineage(heir.tables, family, declarations)
-    has_every_ancestors_lines(family, declarations)
+      and is_lineage(lineage, heir.tables.name, declarations) {
+    made_by_its_lineage(heir.tables, lineage, declarations)
+    has_every_ancestors_lines(lineage, declarations)
   }
 }
 
@@ -112,18 +112,18 @@ pub proof fn a_child_keeps_the_rest(declarations: [Declaration], child: Declarat
 
   if flatten(declarations, child.name) returns heir
       and flatten(declarations, parent) returns elder {
-    prove every family: List<Int> {
-      if is_lineage(family, child.name, declarations) {
+    prove every lineage: List<Int> {
+      if is_lineage(lineage, child.name, declarations) {
         inheritance_rules.keeps(heir.tables, elder.tables, child.statements)
       }
     } by {
-      prove declarations[family[0]] == child
-      made_by_its_lineage(heir.tables, family, declarations)
-      made_by_its_lineage(elder.tables, family[1..], declarations)
+      prove declarations[lineage[0]] == child
+      made_by_its_lineage(heir.tables, lineage, declarations)
+      made_by_its_lineage(elder.tables, lineage[1..], declarations)
       later_lines_keep_the_rest(
         heir.tables,
         elder.tables,
-        lines_of(family[1..], declarations),
+        lines_of(lineage[1..], declarations),
         child.statements,
       )
     }
@@ -147,8 +147,8 @@ spec fn is_a_parent(name: Str, declarations: [Declaration]) -> Bool {
   any child in declarations { child.parent == name }
 }
 
-spec fn has_everyone(family: [Int], declarations: [Declaration]) -> Bool {
-  every at in 0..declarations.size { family.has(at) }
+spec fn has_everyone(lineage: [Int], declarations: [Declaration]) -> Bool {
+  every at in 0..declarations.size { lineage.has(at) }
 }
 
 fn index_by_name(declarations: [Declaration]) -> Map<Text, Int> {
@@ -200,26 +200,28 @@ fn names(declarations: [Declaration]) -> Text {
 }
 
 // Returns the index of the chosen layout, then of its parent, and so on.
-fn lineage(declarations: [Declaration], indexes: Map<Text, Int>, chosen: Int) -> List<Int> {
+fn find_lineage(declarations: [Declaration], indexes: Map<Text, Int>, chosen: Int) -> List<Int> {
   proved require 0 <= chosen < declarations.size and is_index(indexes, declarations)
   claim terminates  // A circle of parents isn't followed forever.
   claim if succeeds { is_lineage(result, declarations[chosen].name, declarations) }
-  claim every family: List<Int> {
-    if is_lineage(family, declarations[chosen].name, declarations) { succeeds and result == family }
+  claim every lineage: List<Int> {
+    if is_lineage(lineage, declarations[chosen].name, declarations) {
+      succeeds and result == lineage
+    }
   }
 
-  prove every family: List<Int> {
-    if is_lineage(family, declarations[chosen].name, declarations) { has_no_repeats(family) }
+  prove every lineage: List<Int> {
+    if is_lineage(lineage, declarations[chosen].name, declarations) { has_no_repeats(lineage) }
   } by {
-    a_lineage_has_no_circle(family, declarations[chosen].name, declarations)
+    a_lineage_has_no_circle(lineage, declarations[chosen].name, declarations)
   }
 
   var at = chosen, visited = Set.of([chosen])
   while declarations[at].parent is some(parent) {
     invariant is_ascent(visited.keys(), chosen, at, declarations)
-    invariant every family: List<Int> {
-      if is_lineage(family, declarations[chosen].name, declarations) {
-        visited.keys().is_prefix_of(family)
+    invariant every lineage: List<Int> {
+      if is_lineage(lineage, declarations[chosen].name, declarations) {
+        visited.keys().is_prefix_of(lineage)
       }
     }
 
@@ -236,12 +238,12 @@ fn lineage(declarations: [Declaration], indexes: Map<Text, Int>, chosen: Int) ->
   visited.keys()
 }
 
-// `family` is the lineage of the only layout that isn't a parent. So any layout outside it is in a
+// `lineage` is the lineage of the only layout that isn't a parent. So any layout outside it is in a
 // circle, and may be the very one that was meant.
-fn refuse_other_circles(declarations: [Declaration], family: [Int]) {
-  claim succeeds == has_everyone(family, declarations)
+fn refuse_other_circles(declarations: [Declaration], lineage: [Int]) {
+  claim succeeds == has_everyone(lineage, declarations)
 
-  members = Set.of(family)
+  members = Set.of(lineage)
   for at, declaration in declarations {
     if not members.has(at) { fail circle(declaration.name, declaration.place) }
   }
@@ -252,16 +254,16 @@ fn circle(name: Str, place: Place) -> Mistake {
 }
 
 // Applies the eldest ancestor's lines first.
-fn apply_all(declarations: [Declaration], family: [Int]) -> Draft {
-  proved require every at in family { 0 <= at < declarations.size }
-  claim if succeeds { result.applied == lines_of(family, declarations) }
-  claim succeeds == remove_only_what_is_there(lines_of(family, declarations))
+fn apply_all(declarations: [Declaration], lineage: [Int]) -> Draft {
+  proved require every at in lineage { 0 <= at < declarations.size }
+  claim if succeeds { result.applied == lines_of(lineage, declarations) }
+  claim succeeds == remove_only_what_is_there(lines_of(lineage, declarations))
 
   var draft = Draft {}
-  for generation, at in reverse family {
-    invariant draft.applied == lines_of(family[generation..], declarations)
+  for generation, at in reverse lineage {
+    invariant draft.applied == lines_of(lineage[generation..], declarations)
 
-    proof elders_lines_come_first(family, generation, declarations)
+    proof elders_lines_come_first(lineage, generation, declarations)
     spec inherited = draft.applied
     for done, statement in declarations[at].statements {
       invariant draft.applied == inherited + declarations[at].statements[..done]

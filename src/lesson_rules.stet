@@ -12,7 +12,7 @@ import ./ways
 // off.
 pub spec fn is_allowed(layout: Layout, learned: Learned, run: [Keystroke], line: [Char]) -> Bool {
   uses_only(learned, run)
-    and spell_each(symbols_given(layout, run), line, layout.tables.sequences)
+    and type_each_directly(symbols_given(layout, run), line, layout.tables.sequences)
     and not leaves_caps_on(run)
 }
 
@@ -40,19 +40,19 @@ pub spec fn is_learned(learned: Learned, keystroke: Keystroke) -> Bool {
     and (if level is :altgr | :shift_altgr { learned.has_altgr })
 }
 
-// The symbols can be cut into a spelling of each character in turn, with none left over.
-pub spec fn spell_each(symbols: [Symbol], line: [Char], sequences: [Sequence]) -> Bool {
+// The symbols can be cut into pieces that type each character directly, with none left over.
+pub spec fn type_each_directly(symbols: [Symbol], line: [Char], sequences: [Sequence]) -> Bool {
   decreases line.size
 
   char = line.last() else return symbols.is_empty()
   any cut in 0..=symbols.size {
-    spell_each(symbols[..cut], line[..line.size - 1], sequences)
-      and is_spelling(symbols[cut..], char, sequences)
+    type_each_directly(symbols[..cut], line[..line.size - 1], sequences)
+      and type_directly(symbols[cut..], char, sequences)
   }
 }
 
 // One ordinary symbol or one whole sequence, and never an accent that fits nothing.
-pub spec fn is_spelling(symbols: [Symbol], char: Char, sequences: [Sequence]) -> Bool {
+pub spec fn type_directly(symbols: [Symbol], char: Char, sequences: [Sequence]) -> Bool {
   symbols == [Symbol { char }]
     or any sequence in sequences { sequence.symbols == symbols and sequence.char == char }
 }
@@ -87,24 +87,24 @@ pub proof fn runs_type_their_line(
 
   if is_allowed(layout, learned, run, line) {
     prove given.size <= run.size
-    spellings_type_their_line(given, line, layout.tables.sequences)
+    symbols_type_their_line(given, line, layout.tables.sequences)
   }
 }
 
-proof fn spellings_type_their_line(symbols: [Symbol], line: [Char], sequences: [Sequence]) {
-  require accents.is_unambiguous(sequences), spell_each(symbols, line, sequences)
+proof fn symbols_type_their_line(symbols: [Symbol], line: [Char], sequences: [Sequence]) {
+  require accents.is_unambiguous(sequences), type_each_directly(symbols, line, sequences)
   decreases line.size
   claim page_of(symbols, sequences) == Page { typed: line }
 
   if line.last() is some(char) {
     earlier = line[..line.size - 1]
     prove every cut in 0..=symbols.size {
-      if spell_each(symbols[..cut], earlier, sequences)
-          and is_spelling(symbols[cut..], char, sequences) {
+      if type_each_directly(symbols[..cut], earlier, sequences)
+          and type_directly(symbols[cut..], char, sequences) {
         page_of(symbols, sequences) == Page { typed: line }
       }
     } by {
-      spellings_type_their_line(symbols[..cut], earlier, sequences)
+      symbols_type_their_line(symbols[..cut], earlier, sequences)
       ways.what_types_one_character(symbols[cut..], char, sequences)
       ways.pages_join(symbols[..cut], symbols[cut..], sequences)
     }

@@ -281,7 +281,7 @@ fn report(trouble: Trouble, message: Str) -> u8 {
 
 fn main() -> u8 {
   command = cli.read<Command>("keylay") catch e { return cli.report(e) }
-  run(command) catch e {
+  carry_out(command) catch e {
     return match e {
       Failure(failure) => report(failure.trouble, failure.message)
       io.Error(error) => report(:cannot_start, error.unquoted())
@@ -297,7 +297,7 @@ fn main() -> u8 {
   0
 }
 
-fn run(command: Command) {
+fn carry_out(command: Command) {
   match command {
     :compile(sources, options) => compile(sources, options)
     :replay(file, keystrokes) => replay(load(file), keystrokes)

@@ -10,8 +10,8 @@ import ./keys { Keystroke, Level, Position }
 import ./layout { Layout }
 import ./learned { Learned }
 import ./lesson_rules {
-  can_teach, is_allowed, is_easiest, is_learned, is_spelling, presses, presses_in, spell_each,
-  struck_under_caps, uses_only,
+  can_teach, is_allowed, is_easiest, is_learned, type_directly, presses, presses_in,
+  type_each_directly, struck_under_caps, uses_only,
 }
 import ./symbols { Symbol }
 import ./typing_rules { leaves_caps_on, symbols_given }

@@ -80,8 +80,8 @@ test "the space bar is left out at any level, and no other key is" {
   expect quickly(tables, "^x") == "D01 E00 D04"
 }
 
-// The ticket's rule, on the plain keyboard: the places where the space bar follows a dead key, and
-// the two type that accent.
+// Returns the places where, on the plain keyboard, the space bar follows a dead key and the two
+// type that accent.
 fn spaces_after_accents(tables: Tables, run: [Keystroke]) -> List<Int> {
   var keyboard = PlainKeyboard {}, places = List<Int>()
   for at, keystroke in run {

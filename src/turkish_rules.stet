@@ -1,5 +1,5 @@
 // What ought to hold of the two kinds of i, for claims to refer to. None of this is in the built
-// program. It spells the letters out, so that a slip in turkish.stet can't change it too.
+// program. It names the letters itself, so that a slip in turkish.stet can't change it too.
 import ./layout { Tables }
 import ./pairs { Pair, Pairs, are_paired, share_a_letter }
 import ./symbols { Symbol }

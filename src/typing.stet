@@ -29,13 +29,13 @@ pub fn replay(layout: Layout, keystrokes: [Keystroke]) -> Typing {
   claim result.page() == page_of(given, sequences)
   claim result.is_caps_on == leaves_caps_on(keystrokes)
 
-  // Over the whole line, nothing that a key gave is lost, repeated or moved, and nothing is added.
+  // Over the whole run, nothing that a key gave is lost, repeated or moved, and nothing is added.
   claim result.page().accounts_for(given, sequences)
 
   // No letter is left waiting unless a sequence could still take it.
   claim may_wait(result.waiting, sequences)
 
-  // A line with no dead key types just what its keys give.
+  // A run with no dead key types just what its keys give.
   claim if (every symbol in given { not symbol.is_dead }) { result.typed == chars_of(given) }
 
   var keyboard = Keyboard(layout)

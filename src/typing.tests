@@ -57,16 +57,16 @@ test "an accent waits for as long as a sequence may follow, and no longer" {
     == Typing { typed: ['^'], waiting: symbols_of("dead:^") }
 }
 
-test "a line does what it does on a plain keyboard, at every keystroke" (seed: u64) {
-  var rng = random.new(seed), keyboard = PlainKeyboard {}, line = List<Keystroke>()
+test "a run does what it does on a plain keyboard, at every keystroke" (seed: u64) {
+  var rng = random.new(seed), keyboard = PlainKeyboard {}, run = List<Keystroke>()
   tables = model.random_tables(edit rng)
   layout = Layout(tables)
   choices = model.keystrokes_on(tables)
   for _ in 0..60 {
     keystroke = choices[rng.below(choices.size)]
-    line.push(keystroke)
+    run.push(keystroke)
     keyboard.press(tables, keystroke)
     PlainKeyboard { typed, waiting, is_caps_on } = keyboard
-    expect replay(layout, line) == Typing { typed, waiting, is_caps_on }
+    expect replay(layout, run) == Typing { typed, waiting, is_caps_on }
   }
 }

@@ -1,4 +1,6 @@
 // What keystrokes ought to type, for claims to refer to. None of this is in the built program.
+//
+// Here and in the other modules, a list of keystrokes is a run, and a line is always text.
 import ./accents { Sequence }
 import ./keys { Keystroke }
 import ./layout { Layout }
@@ -31,15 +33,15 @@ pub spec fn is_begun(pressed: [Symbol], sequences: [Sequence]) -> Bool {
 
 pub spec fn chars_of(symbols: [Symbol]) -> [Char] { symbols.map(symbol => symbol.char) }
 
-// Caps lock is off when a line begins.
-pub spec fn leaves_caps_on(line: [Keystroke]) -> Bool {
-  line.count(keystroke => keystroke is :caps_lock) % 2 == 1
+// Caps lock is off when a run begins.
+pub spec fn leaves_caps_on(run: [Keystroke]) -> Bool {
+  run.count(keystroke => keystroke is :caps_lock) % 2 == 1
 }
 
-// What a line's keys give, in order, before any accent is added.
-pub spec fn symbols_given(layout: Layout, line: [Keystroke]) -> [Symbol] {
-  last = line.last() else return []
-  earlier = line[..line.size - 1]
+// What a run's keys give, in order, before any accent is added.
+pub spec fn symbols_given(layout: Layout, run: [Keystroke]) -> [Symbol] {
+  last = run.last() else return []
+  earlier = run[..run.size - 1]
   if last is :key(position, level)
       and layout.symbol_at(position, level, leaves_caps_on(earlier)) is some(symbol) {
     symbols_given(layout, earlier) + [symbol]
@@ -55,18 +57,18 @@ pub spec fn page_of(symbols: [Symbol], sequences: [Sequence]) -> Page {
 }
 
 // The symbols can be cut into pieces, one for each character in turn, with none left over. A piece
-// is a whole sequence that gives its character, or is that character itself.
-pub spec fn spell(symbols: [Symbol], chars: [Char], sequences: [Sequence]) -> Bool {
+// is a whole sequence that gives its character, or a symbol that looks like it, even a dead key.
+pub spec fn come_out_as(symbols: [Symbol], chars: [Char], sequences: [Sequence]) -> Bool {
   decreases chars.size
 
   char = chars.last() else return symbols.is_empty()
   last = symbols.last() else return false
   earlier = chars[..chars.size - 1]
-  (last.char == char and spell(symbols[..symbols.size - 1], earlier, sequences))
+  (last.char == char and come_out_as(symbols[..symbols.size - 1], earlier, sequences))
     or any sequence in sequences {
       sequence.char == char
         and ends_in(symbols, sequence.symbols)
-        and spell(symbols[..symbols.size - sequence.symbols.size], earlier, sequences)
+        and come_out_as(symbols[..symbols.size - sequence.symbols.size], earlier, sequences)
     }
 }
 
@@ -74,9 +76,10 @@ spec fn ends_in(symbols: [Symbol], ending: [Symbol]) -> Bool {
   ending.size <= symbols.size and symbols[symbols.size - ending.size..] == ending
 }
 
-// The symbols end with what's waiting, and all those before it spell what has been typed.
+// The symbols end with what's waiting, and all those before it come out as what has been typed.
 pub spec fn Page.accounts_for(self, symbols: [Symbol], sequences: [Sequence]) -> Bool {
-  ends_in(symbols, @waiting) and spell(symbols[..symbols.size - @waiting.size], @typed, sequences)
+  ends_in(symbols, @waiting)
+    and come_out_as(symbols[..symbols.size - @waiting.size], @typed, sequences)
 }
 
 pub proof fn nothing_is_lost(symbols: [Symbol], sequences: [Sequence]) {
@@ -95,8 +98,8 @@ pub proof fn nothing_is_lost(symbols: [Symbol], sequences: [Sequence]) {
 }
 
 proof fn typed_as_they_look(done: [Symbol], typed: [Char], more: [Symbol], sequences: [Sequence]) {
-  require spell(done, typed, sequences)
-  claim spell(done + more, typed + chars_of(more), sequences)
+  require come_out_as(done, typed, sequences)
+  claim come_out_as(done + more, typed + chars_of(more), sequences)
 
   if not more.is_empty() {
     typed_as_they_look(done, typed, more[..more.size - 1], sequences)

@@ -28,20 +28,20 @@ pub fn cover_alphabet(layout: Layout, ways: [Way]) -> Bool {
     and ways.all(way => typing.replay(layout, way.keystrokes) == Typing { typed: [way.char] })
 }
 
-// The line types this character and nothing else, and leaves the keyboard as it found it.
-pub spec fn types_just(layout: Layout, line: [Keystroke], char: Char) -> Bool {
-  page_of(symbols_given(layout, line), layout.tables.sequences) == Page { typed: [char] }
-    and not leaves_caps_on(line)
+// The run types this character and nothing else, and leaves the keyboard as it found it.
+pub spec fn types_just(layout: Layout, run: [Keystroke], char: Char) -> Bool {
+  page_of(symbols_given(layout, run), layout.tables.sequences) == Page { typed: [char] }
+    and not leaves_caps_on(run)
 }
 
 pub spec fn can_type(layout: Layout, char: Char) -> Bool {
-  any line: List<Keystroke> { types_just(layout, line, char) }
+  any run: List<Keystroke> { types_just(layout, run, char) }
 }
 
 // No other way has fewer keystrokes, or as many with fewer modifiers.
 spec fn is_best_way(layout: Layout, way: [Keystroke], char: Char) -> Bool {
-  types_just(layout, way, char) and every line: List<Keystroke> {
-    if types_just(layout, line, char) { effort_of(way) <= effort_of(line) }
+  types_just(layout, way, char) and every run: List<Keystroke> {
+    if types_just(layout, run, char) { effort_of(way) <= effort_of(run) }
   }
 }
 
@@ -71,17 +71,17 @@ pub fn find(layout: Layout) -> List<Way> {
 
 // Ways can be joined into words: each adds its character, and leaves the keyboard ready for the
 // next.
-pub proof fn ways_join(layout: Layout, line: [Keystroke], way: [Keystroke], char: Char) {
+pub proof fn ways_join(layout: Layout, run: [Keystroke], way: [Keystroke], char: Char) {
   spec sequences = layout.tables.sequences
-  spec page = page_of(symbols_given(layout, line), sequences)
+  spec page = page_of(symbols_given(layout, run), sequences)
 
-  require page.waiting.is_empty(), not leaves_caps_on(line), types_just(layout, way, char)
+  require page.waiting.is_empty(), not leaves_caps_on(run), types_just(layout, way, char)
 
-  claim page_of(symbols_given(layout, line + way), sequences) == Page { typed: page.typed + [char] }
-  claim not leaves_caps_on(line + way)
+  claim page_of(symbols_given(layout, run + way), sequences) == Page { typed: page.typed + [char] }
+  claim not leaves_caps_on(run + way)
 
-  symbols_join(layout, line, way)
-  pages_join(symbols_given(layout, line), symbols_given(layout, way), sequences)
+  symbols_join(layout, run, way)
+  pages_join(symbols_given(layout, run), symbols_given(layout, way), sequences)
 }
 
 // Returns a shortest way for every character that the layout can type.
@@ -123,14 +123,14 @@ pub fn shortest_ways(layout: Layout) -> Map<Char, List<Keystroke>> {
   }
 
   prove every char: Char {
-    every line: List<Keystroke> {
-      if types_just(layout, line, char) {
-        shortest.get(char) is some(way) and effort_of(way) <= effort_of(line)
+    every run: List<Keystroke> {
+      if types_just(layout, run, char) {
+        shortest.get(char) is some(way) and effort_of(way) <= effort_of(run)
       }
     }
   } by {
-    what_types_one_character(symbols_given(layout, line), char, layout.tables.sequences)
-    what_is_given_has_keys(finder, line)
+    what_types_one_character(symbols_given(layout, run), char, layout.tables.sequences)
+    what_is_given_has_keys(finder, run)
   }
 
   shortest
@@ -149,8 +149,8 @@ fn keep_shorter(
 // The number of keystrokes and then, to settle ties, of modifiers.
 type Effort = (Int, Int)
 
-spec fn effort_of(line: [Keystroke]) -> (Int, Int) {
-  (line.size, line.sum(keystroke => modifiers_held(keystroke)))
+spec fn effort_of(run: [Keystroke]) -> (Int, Int) {
+  (run.size, run.sum(keystroke => modifiers_held(keystroke)))
 }
 
 spec fn modifiers_held(keystroke: Keystroke) -> Int {
@@ -228,9 +228,9 @@ fn Remaining.starting(self, is_caps_on: Bool) -> Effort {
   if is_caps_on { @caps_on } else { @caps_off }
 }
 
-// The line's keys give just these symbols, and it leaves caps lock off.
-spec fn gives(layout: Layout, line: [Keystroke], symbols: [Symbol]) -> Bool {
-  symbols_given(layout, line) == symbols and not leaves_caps_on(line)
+// The run's keys give just these symbols, and it leaves caps lock off.
+spec fn gives(layout: Layout, run: [Keystroke], symbols: [Symbol]) -> Bool {
+  symbols_given(layout, run) == symbols and not leaves_caps_on(run)
 }
 
 // Returns the easiest keystrokes that give these symbols, or none if one of them is on no key.
@@ -238,16 +238,14 @@ spec fn gives(layout: Layout, line: [Keystroke], symbols: [Symbol]) -> Bool {
 fn KeyFinder.route(self, symbols: [Symbol]) -> List<Keystroke>? {
   claim never panics
   claim if result is some(found) { gives(@layout, found, symbols) }
-  claim every line: List<Keystroke> {
-    if gives(@layout, line, symbols) {
-      result is some(found) and effort_of(found) <= effort_of(line)
-    }
+  claim every run: List<Keystroke> {
+    if gives(@layout, run, symbols) { result is some(found) and effort_of(found) <= effort_of(run) }
   }
 
-  prove every line: List<Keystroke> {
-    if gives(@layout, line, symbols) { @has_keys_for(symbols) }
+  prove every run: List<Keystroke> {
+    if gives(@layout, run, symbols) { @has_keys_for(symbols) }
   } by {
-    what_is_given_has_keys(self, line)
+    what_is_given_has_keys(self, run)
   }
 
   remaining = try @look_ahead(symbols)
@@ -269,10 +267,10 @@ fn KeyFinder.route(self, symbols: [Symbol]) -> List<Keystroke>? {
   proof one_keystroke_more(@layout, route, :caps_lock)
   if is_caps_on { route.push(:caps_lock) }
 
-  prove every line: List<Keystroke> {
-    if gives(@layout, line, symbols) { effort_of(route) <= effort_of(line) }
+  prove every run: List<Keystroke> {
+    if gives(@layout, run, symbols) { effort_of(route) <= effort_of(run) }
   } by {
-    no_line_beats_the_plan(self, symbols, remaining, line)
+    no_run_beats_the_plan(self, symbols, remaining, run)
   }
 
   route

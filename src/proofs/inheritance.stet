@@ -28,24 +28,24 @@ proof fn there_is_one_lineage(one: [Int], other: [Int], name: Str, declarations:
   }
 }
 
-proof fn made_by_its_lineage(tables: Tables, family: [Int], declarations: [Declaration]) {
-  require is_flattened(tables, declarations), is_lineage(family, tables.name, declarations)
-  claim is_made_by(tables, lines_of(family, declarations))
+proof fn made_by_its_lineage(tables: Tables, lineage: [Int], declarations: [Declaration]) {
+  require is_flattened(tables, declarations), is_lineage(lineage, tables.name, declarations)
+  claim is_made_by(tables, lines_of(lineage, declarations))
 
   prove every other: List<Int> {
-    if is_lineage(other, tables.name, declarations) { other == family }
+    if is_lineage(other, tables.name, declarations) { other == lineage }
   } by {
-    there_is_one_lineage(other, family, tables.name, declarations)
+    there_is_one_lineage(other, lineage, tables.name, declarations)
   }
 }
 
-proof fn has_every_ancestors_lines(family: [Int], declarations: [Declaration]) {
-  require every at in family { 0 <= at < declarations.size }
-  claim every at in family {
-    every line in declarations[at].statements { lines_of(family, declarations).has(line) }
+proof fn has_every_ancestors_lines(lineage: [Int], declarations: [Declaration]) {
+  require every at in lineage { 0 <= at < declarations.size }
+  claim every at in lineage {
+    every line in declarations[at].statements { lines_of(lineage, declarations).has(line) }
   }
 
-  if not family.is_empty() { has_every_ancestors_lines(family[1..], declarations) }
+  if not lineage.is_empty() { has_every_ancestors_lines(lineage[1..], declarations) }
 }
 
 proof fn later_lines_keep_the_rest(
@@ -83,37 +83,41 @@ proof fn only_a_line_changes_things(inherited: [Statement], own: [Statement]) {
   if not own.is_empty() { only_a_line_changes_things(inherited, own[..own.size - 1]) }
 }
 
-spec fn has_no_repeats(family: [Int]) -> Bool {
-  every i in 0..family.size {
-    every j in 0..i { family[i] != family[j] }
+spec fn has_no_repeats(lineage: [Int]) -> Bool {
+  every i in 0..lineage.size {
+    every j in 0..i { lineage[i] != lineage[j] }
   }
 }
 
-proof fn a_lineage_has_no_circle(family: [Int], name: Str, declarations: [Declaration]) {
-  require names_differ(declarations), is_lineage(family, name, declarations)
-  claim has_no_repeats(family)
+proof fn a_lineage_has_no_circle(lineage: [Int], name: Str, declarations: [Declaration]) {
+  require names_differ(declarations), is_lineage(lineage, name, declarations)
+  claim has_no_repeats(lineage)
 
   // A layout that was in it twice would have two lineages, of different lengths.
-  prove every i in 0..family.size {
-    every j in 0..i { family[i] != family[j] }
+  prove every i in 0..lineage.size {
+    every j in 0..i { lineage[i] != lineage[j] }
   } by {
-    there_is_one_lineage(family[i..], family[j..], declarations[family[i]].name, declarations)
+    there_is_one_lineage(lineage[i..], lineage[j..], declarations[lineage[i]].name, declarations)
   }
 }
 
-proof fn the_heir_of_all_is_the_only_choice(family: [Int], name: Str, declarations: [Declaration]) {
-  require names_differ(declarations), is_lineage(family, name, declarations)
-  require has_everyone(family, declarations)
+proof fn the_heir_of_all_is_the_only_choice(
+  lineage: [Int],
+  name: Str,
+  declarations: [Declaration],
+) {
+  require names_differ(declarations), is_lineage(lineage, name, declarations)
+  require has_everyone(lineage, declarations)
   claim is_the_only_choice(name, none, declarations)
 
-  a_lineage_has_no_circle(family, name, declarations)
+  a_lineage_has_no_circle(lineage, name, declarations)
 }
 
-proof fn elders_lines_come_first(family: [Int], generation: Size, declarations: [Declaration]) {
-  require generation <= family.size, every at in family { 0 <= at < declarations.size }
-  claim lines_of(family[generation..], declarations).is_prefix_of(lines_of(family, declarations))
+proof fn elders_lines_come_first(lineage: [Int], generation: Size, declarations: [Declaration]) {
+  require generation <= lineage.size, every at in lineage { 0 <= at < declarations.size }
+  claim lines_of(lineage[generation..], declarations).is_prefix_of(lines_of(lineage, declarations))
 
   if generation > 0 {
-    elders_lines_come_first(family[1..], generation - 1, declarations)
+    elders_lines_come_first(lineage[1..], generation - 1, declarations)
   }
 }

@@ -79,7 +79,7 @@ proof fn runs_split(layout: Layout, before: Bool, run: [Keystroke], count: Int) 
 spec fn meets(symbols: [Symbol], goal: Goal, sequences: [Sequence]) -> Bool {
   match goal {
     :symbol(symbol) => symbols == [symbol]
-    :character(char) => is_spelling(symbols, char, sequences)
+    :character(char) => type_directly(symbols, char, sequences)
   }
 }
 
@@ -129,13 +129,14 @@ proof fn what_meets_symbols(given: [Symbol], wanted: [Symbol], sequences: [Seque
 
 proof fn what_meets_characters(given: [Symbol], line: [Char], sequences: [Sequence]) {
   decreases line.size
-  claim meet_each(given, character_goals(line), sequences) == spell_each(given, line, sequences)
+  claim meet_each(given, character_goals(line), sequences)
+    == type_each_directly(given, line, sequences)
 
   if not line.is_empty() {
     earlier = line[..line.size - 1]
     prove every cut in 0..=given.size {
       meet_each(given[..cut], character_goals(earlier), sequences)
-        == spell_each(given[..cut], earlier, sequences)
+        == type_each_directly(given[..cut], earlier, sequences)
     } by {
       what_meets_characters(given[..cut], earlier, sequences)
     }
@@ -430,10 +431,10 @@ proof fn what_can_be_taught(routes: Routes, char: Char) {
       == reaches(routes.layout, routes.learned, run, off_at_both_ends, :character(char))
   } by {
     from_caps_off(routes.layout, run)
-    one_spelling(symbols_given(routes.layout, run), char, routes.layout.tables.sequences)
+    a_line_of_one(symbols_given(routes.layout, run), char, routes.layout.tables.sequences)
   }
 }
 
-proof fn one_spelling(symbols: [Symbol], char: Char, sequences: [Sequence]) {
-  claim spell_each(symbols, [char], sequences) == is_spelling(symbols, char, sequences)
+proof fn a_line_of_one(symbols: [Symbol], char: Char, sequences: [Sequence]) {
+  claim type_each_directly(symbols, [char], sequences) == type_directly(symbols, char, sequences)
 }

@@ -35,18 +35,18 @@ spec fn KeyFinder.has_keys_for(self, symbols: [Symbol]) -> Bool {
   }
 }
 
-proof fn what_is_given_has_keys(finder: KeyFinder, line: [Keystroke]) {
-  claim finder.has_keys_for(symbols_given(finder.layout, line))
+proof fn what_is_given_has_keys(finder: KeyFinder, run: [Keystroke]) {
+  claim finder.has_keys_for(symbols_given(finder.layout, run))
 
-  if line.last() is some(last) {
-    what_is_given_has_keys(finder, line[..line.size - 1])
+  if run.last() is some(last) {
+    what_is_given_has_keys(finder, run[..run.size - 1])
     if last is :key(position, level) {
       prove covers(
         finder.keystrokes,
         finder.layout,
         position,
         level,
-        leaves_caps_on(line[..line.size - 1]),
+        leaves_caps_on(run[..run.size - 1]),
       )
     }
   }
@@ -101,38 +101,38 @@ spec fn KeyFinder.by_key(self, symbol: Symbol, is_caps_on: Bool, next: Remaining
   added((1, modifiers_held(keystroke)), next.starting(is_caps_on))
 }
 
-proof fn one_keystroke_more(layout: Layout, line: [Keystroke], keystroke: Keystroke) {
-  claim effort_of(line + [keystroke]) == added(effort_of(line), (1, modifiers_held(keystroke)))
-  claim (leaves_caps_on(line + [keystroke]) != leaves_caps_on(line)) == (keystroke is :caps_lock)
-  claim symbols_given(layout, line + [keystroke])
+proof fn one_keystroke_more(layout: Layout, run: [Keystroke], keystroke: Keystroke) {
+  claim effort_of(run + [keystroke]) == added(effort_of(run), (1, modifiers_held(keystroke)))
+  claim (leaves_caps_on(run + [keystroke]) != leaves_caps_on(run)) == (keystroke is :caps_lock)
+  claim symbols_given(layout, run + [keystroke])
     == if keystroke is :key(position, level)
-        and layout.symbol_at(position, level, leaves_caps_on(line)) is some(symbol) {
-          symbols_given(layout, line) + [symbol]
+        and layout.symbol_at(position, level, leaves_caps_on(run)) is some(symbol) {
+          symbols_given(layout, run) + [symbol]
         } else {
-          symbols_given(layout, line)
+          symbols_given(layout, run)
         }
 }
 
-// No keystroke lowers what remains by more than it costs. So however a line sets about giving the
+// No keystroke lowers what remains by more than it costs. So however a run sets about giving the
 // symbols, what it has cost and what remains add up to no less than the plan did at the start.
-proof fn no_line_beats_the_plan(
+proof fn no_run_beats_the_plan(
   finder: KeyFinder,
   symbols: [Symbol],
   plan: [Remaining],
-  line: [Keystroke],
+  run: [Keystroke],
 ) {
   require finder.is_plan(symbols, plan, 0)
 
-  spec given = symbols_given(finder.layout, line)
+  spec given = symbols_given(finder.layout, run)
   claim if given.is_prefix_of(symbols) {
-    plan[0].caps_off <= added(effort_of(line), plan[given.size].starting(leaves_caps_on(line)))
+    plan[0].caps_off <= added(effort_of(run), plan[given.size].starting(leaves_caps_on(run)))
   }
 
-  if line.last() is some(last) {
-    earlier = line[..line.size - 1]
-    no_line_beats_the_plan(finder, symbols, plan, earlier)
+  if run.last() is some(last) {
+    earlier = run[..run.size - 1]
+    no_run_beats_the_plan(finder, symbols, plan, earlier)
     one_keystroke_more(finder.layout, earlier, last)
-    prove line == earlier + [last]
+    prove run == earlier + [last]
     if last is :key(position, level) {
       prove covers(finder.keystrokes, finder.layout, position, level, leaves_caps_on(earlier))
     }
@@ -143,16 +143,16 @@ spec fn all_work(ways: Map<Char, List<Keystroke>>, layout: Layout) -> Bool {
   every char, way in ways { types_just(layout, way, char) }
 }
 
-// The way that's known for `char` is as easy as any line that gives these symbols.
+// The way that's known for `char` is as easy as any run that gives these symbols.
 spec fn is_no_worse(
   ways: Map<Char, List<Keystroke>>,
   layout: Layout,
   char: Char,
   symbols: [Symbol],
 ) -> Bool {
-  every line: List<Keystroke> {
-    if gives(layout, line, symbols) {
-      ways.get(char) is some(way) and effort_of(way) <= effort_of(line)
+  every run: List<Keystroke> {
+    if gives(layout, run, symbols) {
+      ways.get(char) is some(way) and effort_of(way) <= effort_of(run)
     }
   }
 }
@@ -187,12 +187,12 @@ proof fn a_beginning_waits(sequences: [Sequence], at: Size, count: Size) {
   if count > 0 { a_beginning_waits(sequences, at, count - 1) }
 }
 
-proof fn symbols_join(layout: Layout, line: [Keystroke], more: [Keystroke]) {
-  require not leaves_caps_on(line)
-  claim symbols_given(layout, line + more)
-    == symbols_given(layout, line) + symbols_given(layout, more)
+proof fn symbols_join(layout: Layout, run: [Keystroke], more: [Keystroke]) {
+  require not leaves_caps_on(run)
+  claim symbols_given(layout, run + more)
+    == symbols_given(layout, run) + symbols_given(layout, more)
 
-  if not more.is_empty() { symbols_join(layout, line, more[..more.size - 1]) }
+  if not more.is_empty() { symbols_join(layout, run, more[..more.size - 1]) }
 }
 
 pub proof fn pages_join(symbols: [Symbol], more: [Symbol], sequences: [Sequence]) {
