@@ -6,7 +6,6 @@ import ./layout { Layout }
 import ./learned { Learned }
 import ./symbols { Symbol }
 import ./typing_rules { Page, leaves_caps_on, page_of, symbols_given }
-import ./ways
 
 // The run presses only what has been learned, types the line by the rules, and leaves caps lock
 // off.
@@ -105,8 +104,8 @@ proof fn symbols_type_their_line(symbols: [Symbol], line: [Char], sequences: [Se
       }
     } by {
       symbols_type_their_line(symbols[..cut], earlier, sequences)
-      ways.what_types_one_character(symbols[cut..], char, sequences)
-      ways.pages_join(symbols[..cut], symbols[cut..], sequences)
+      typing_rules.what_types_one_character(symbols[cut..], char, sequences)
+      typing_rules.pages_join(symbols[..cut], symbols[cut..], sequences)
     }
   }
 }

@@ -13,6 +13,7 @@ import ./lesson_rules {
   can_teach, is_allowed, is_easiest, is_learned, type_directly, presses, presses_in,
   type_each_directly, struck_under_caps, uses_only,
 }
+import ./proofs/costs { added }
 import ./symbols { Symbol }
 import ./typing_rules { leaves_caps_on, symbols_given }
 
@@ -330,6 +331,11 @@ fn Routes.chain(self, goals: [Goal], caps: Caps) -> Route? {
 }
 
 // Returns the choices before each goal, and after the last.
+//
+// This is apart from the `look_ahead` of ways.stet, which counts keystrokes and settles ties by
+// modifiers. A lesson counts presses, and settles ties by the keys struck under caps lock and then
+// by `rank`. It also has to keep to the keys that have been learned, and to plan routes that begin
+// or end with caps lock on.
 fn Routes.look_ahead(self, goals: [Goal], ends_with_caps_on: Bool) -> List<Choices> {
   spec is_simple = not ends_with_caps_on
     and every goal in goals { @easiest.has((goal, off_at_both_ends)) }

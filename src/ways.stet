@@ -5,12 +5,14 @@
 // sequence, along with the presses of caps lock that those symbols need.
 part proofs/ways
 
-import ./accents { Sequence }
 import ./keys { Keystroke, Level, Position }
 import ./layout { Layout }
+import ./proofs/costs { added }
 import ./symbols { Symbol }
 import ./typing { Typing }
-import ./typing_rules { Page, leaves_caps_on, page_of, symbols_given }
+import ./typing_rules {
+  Page, leaves_caps_on, page_of, pages_join, symbols_given, symbols_join, what_types_one_character,
+}
 
 pub data Way { char: Char, keystrokes: List<Keystroke> }
 
@@ -277,6 +279,10 @@ fn KeyFinder.route(self, symbols: [Symbol]) -> List<Keystroke>? {
 }
 
 // Returns what remains before each symbol, and after the last.
+//
+// planner.stet has a `look_ahead` too, but the two choose differently. A way has the fewest
+// keystrokes and then modifiers, so it holds shift through a sequence of three capitals. A lesson
+// counts each modifier as a press, so it uses caps lock there.
 fn KeyFinder.look_ahead(self, symbols: [Symbol]) -> List<Remaining>? {
   claim if result is some(plan) { @is_plan(symbols, plan, 0) } else { not @has_keys_for(symbols) }
   claim if result is some(plan) { is_bounded(plan, 0) }

@@ -29,10 +29,6 @@ spec fn Trace.then(self, layout: Layout, keystroke: Keystroke) -> Trace {
 
 spec fn Trace.cost(self) -> (Int, Int) { (@presses, @under_caps) }
 
-spec fn added(one: (Int, Int), other: (Int, Int)) -> (Int, Int) {
-  (one.0 + other.0, one.1 + other.1)
-}
-
 proof fn from_caps_off(layout: Layout, run: [Keystroke]) {
   spec trace = trace_of(layout, false, run)
   claim trace.given == symbols_given(layout, run) and trace.is_caps_on == leaves_caps_on(run)

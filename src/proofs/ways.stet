@@ -52,10 +52,6 @@ proof fn what_is_given_has_keys(finder: KeyFinder, run: [Keystroke]) {
   }
 }
 
-spec fn added(one: (Int, Int), other: (Int, Int)) -> (Int, Int) {
-  (one.0 + other.0, one.1 + other.1)
-}
-
 // `plan` has the least effort that remains before each symbol from `first` on.
 spec fn KeyFinder.is_plan(self, symbols: [Symbol], plan: [Remaining], first: Size) -> Bool {
   plan.size == symbols.size + 1
@@ -155,53 +151,4 @@ spec fn is_no_worse(
       ways.get(char) is some(way) and effort_of(way) <= effort_of(run)
     }
   }
-}
-
-// One character is typed by its own ordinary symbol or by a whole sequence, and by nothing else.
-pub proof fn what_types_one_character(symbols: [Symbol], char: Char, sequences: [Sequence]) {
-  require accents.is_unambiguous(sequences)
-  claim (page_of(symbols, sequences) == Page { typed: [char] })
-    == (symbols == [Symbol { char }]
-      or any sequence in sequences { sequence.symbols == symbols and sequence.char == char })
-
-  if not symbols.is_empty() {
-    earlier = symbols[..symbols.size - 1]
-    all_waits_until_something_is_typed(earlier, sequences)
-    if sequences.find_where(sequence => sequence.symbols == symbols) is some(at) {
-      a_beginning_waits(sequences, at, earlier.size)
-    }
-  }
-}
-
-proof fn all_waits_until_something_is_typed(symbols: [Symbol], sequences: [Sequence]) {
-  spec page = page_of(symbols, sequences)
-  claim if page.typed.is_empty() { page.waiting == symbols }
-}
-
-proof fn a_beginning_waits(sequences: [Sequence], at: Size, count: Size) {
-  require accents.is_unambiguous(sequences), at < sequences.size, count < sequences[at].symbols.size
-
-  spec beginning = sequences[at].symbols[..count]
-  claim page_of(beginning, sequences) == Page { waiting: beginning }
-
-  if count > 0 { a_beginning_waits(sequences, at, count - 1) }
-}
-
-proof fn symbols_join(layout: Layout, run: [Keystroke], more: [Keystroke]) {
-  require not leaves_caps_on(run)
-  claim symbols_given(layout, run + more)
-    == symbols_given(layout, run) + symbols_given(layout, more)
-
-  if not more.is_empty() { symbols_join(layout, run, more[..more.size - 1]) }
-}
-
-pub proof fn pages_join(symbols: [Symbol], more: [Symbol], sequences: [Sequence]) {
-  spec first = page_of(symbols, sequences)
-  spec second = page_of(more, sequences)
-
-  require first.waiting.is_empty()
-
-  claim page_of(symbols + more, sequences) == Page { ..second, typed: first.typed + second.typed }
-
-  if not more.is_empty() { pages_join(symbols, more[..more.size - 1], sequences) }
 }
