@@ -139,7 +139,7 @@ fn warn_about_caps_lock(layout: Layout) {
     if lacks_twin(layout.tables, sequence.symbols) { Log.line called }
   }
 
-  for warning in warnings.find(layout) { warn("layout {layout.tables.name} {warning}") }
+  for warning in warnings.find(layout) { warn(warning) }
 }
 
 // Only the beginning is read, so that a damaged table can be compiled again. An empty file passes

@@ -7,20 +7,23 @@ import ./symbols
 import ./turkish
 import ./turkish_rules { exchanged, lacks_twin }
 
-// Returns the warnings in the order that they're printed. Each follows the layout's name.
+// Returns the warnings in the order that they're printed.
 pub fn find(layout: Layout) -> List<Text> {
   claim every sequence in layout.tables.sequences {
     if lacks_twin(layout.tables, sequence.symbols) { not result.is_empty() }
   }
 
+  name = layout.tables.name
   var warnings = List<Text>()
   pairs_of_i = missing_pairs_of_i(layout)
-  if not pairs_of_i.is_empty() { warnings.push(pair_warning(pairs_of_i)) }
-  for pair in other_missing_pairs(layout) { warnings.push(pair_warning([pair])) }
-  warnings + sequences_without_twins(layout.tables).map(twin_warning)
+  if not pairs_of_i.is_empty() { warnings.push(pair_warning(name, pairs_of_i)) }
+  for pair in other_missing_pairs(layout) { warnings.push(pair_warning(name, [pair])) }
+  warnings + sequences_without_twins(layout.tables).map(sequence => twin_warning(name, sequence))
 }
 
-fn pair_warning(missing: [Pair]) -> Text { "lacks {quote_pairs(missing)}, which caps lock needs" }
+fn pair_warning(name: Str, missing: [Pair]) -> Text {
+  "layout {name} lacks {quote_pairs(missing)}, which caps lock needs"
+}
 
 // Returns those that the alphabet calls for, and that the layout has in neither order.
 fn missing_pairs_of_i(layout: Layout) -> List<Pair> {
@@ -49,10 +52,10 @@ fn other_missing_pairs(layout: Layout) -> List<Pair> {
   })
 }
 
-fn twin_warning(sequence: Sequence) -> Text {
+fn twin_warning(name: Str, sequence: Sequence) -> Text {
   present = symbols.spell_symbols(sequence.symbols)
   absent = symbols.spell_symbols(turkish.twin_of(sequence.symbols))
-  "has a sequence for `{present}` but none for `{absent}`"
+  "layout {name} has a sequence for `{present}` but none for `{absent}`"
 }
 
 // Returns the sequences whose twins the alphabet calls for, and the layout doesn't have.
@@ -60,7 +63,7 @@ fn sequences_without_twins(tables: Tables) -> List<Sequence> {
   claim result == tables.sequences.filter(sequence => lacks_twin(tables, sequence.symbols))
 
   if not turkish.applies_to(tables.required) { return [] }
-  known = Set.of(tables.sequences.map(sequence => sequence.symbols))
+  known = Set.of(tables.sequences.map(sequence => sequence.symbols[..]))
   prove every sequence in tables.sequences {
     lacks_twin(tables, sequence.symbols) == not known.has(exchanged(sequence.symbols))
   }
