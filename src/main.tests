@@ -1,6 +1,29 @@
 // These tests take one layout through several commands. Those of each subject are in end_to_end/.
 import server/scenarios { CommandResult, run_command, write_file }
-import ./end_to_end/tool { failure, printing, with_compiled }
+import ./end_to_end/tool { failure, printing, turkish, with_compiled, with_tool }
+
+test "the example in README.md runs as it's shown" with scenarios {
+  school = """
+    layout school extends turkish-q
+    require ə Ə ŭ
+    key C03 same same ə Ə
+    key C04 same same dead:˘
+    pair ə Ə
+    """
+  command = "compile {turkish} school.layout --layout school -o school.klay"
+  with_tool(() => {
+    write_file("school.layout", school)
+    expect run_command(command) == failure(1, "layout school can't type ŭ")
+
+    write_file("school.layout", "{school}\nsequence dead:˘ u -> ŭ")
+    expect run_command(command) == CommandResult {}
+    expect run_command("replay school.klay altgr+C03 C09 C11 space caps altgr+C03 C09 C11")
+      == printing(["əli ƏLİ"])
+    expect run_command("replay school.klay altgr+C04 D07") == printing(["ŭ"])
+    expect run_command("lesson school.klay", input: "Əli\n")
+      == printing(["shift+altgr+C03 C09 C11"])
+  })
+}
 
 const parent_and_child = """
   layout base
