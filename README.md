@@ -145,7 +145,8 @@ exact rules are in src/*_rules.stet and src/quick.stet.
 These things are proved:
 - **Inheritance.** A layout has just what its ancestors' lines, and then its own, give it.
 - **Refusals.** No layout is accepted in which a sequence is both complete and the beginning of another.
-  An alphabet or a lesson's characters are refused just when one can't be typed, and all such are named.
+  A layout is refused for its alphabet if, and only if, a required character can't be typed, and all such
+  characters are named. The same goes for a lesson's characters, with the keys that are listed.
 - **Caps lock.** It swaps the letters of each pair, and no others. If ı or İ is required, it never adds a
   dot to a key's i or takes one away. That doesn't cover accents: a layout that keeps latin's
   `sequence dead:^ I -> Î` types Î from the ı key, though it's never saved without a warning.
