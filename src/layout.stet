@@ -2,11 +2,11 @@
 import bytes { Bytes }
 import ./accents { Accents, Sequence }
 import ./keys { Level, Position }
+import ./layout_name { Name }
 import ./pairs { Pair, Pairs }
 import ./symbols { Symbol }
 import ./turkish
 import ./turkish_rules { keeps_dots_apart, mixes_dots }
-import ./layout_name { Name }
 
 // What one key carries at each level.
 pub type Levels = [Symbol?; keys.level_count]

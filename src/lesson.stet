@@ -56,8 +56,9 @@ pub fn plan(layout: Layout, learned: Learned, lines: [List<Char>]) -> List<List<
 
   var runs = List<List<Keystroke>>()
   for at, line in lines {
-    // Each line so far has its easiest run.
     invariant runs.size == at
+
+    // Each line so far has its easiest run.
     invariant every row, run in runs { is_easiest(layout, learned, run, lines[row]) }
 
     runs.push(planner.keystrokes_for(line) else panic("each character can be typed"))

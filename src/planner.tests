@@ -121,7 +121,7 @@ test "on random layouts and lists, a line gets the very run that the rules choos
 }
 
 test "every short line gets the very run that the rules choose, where many runs tie" {
-  // Only caps lock gives İ, only its absence gives i, and Â and x each have two spellings.
+  // Only caps lock gives İ, only its absence gives i, and Â and x are each typed two ways.
   tables = tables_of(["a A", "i none none A", "dead:^ Â"], pairs: "aA iİ", sequences: [
     sequence("dead:^ A", 'Â'),
     sequence("dead:^ İ a", 'x'),

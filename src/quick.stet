@@ -110,6 +110,8 @@ fn find_lone_spaces(layout: Layout, run: [Keystroke]) -> List<Bool> {
   var marks = List<Bool>(), keyboard = Keyboard(layout)
   for at, keystroke in run {
     invariant marks.size == at
+
+    // The marks so far are right, and the keyboard has followed the run to here.
     invariant every done, is_marked in marks { is_marked == is_lone_space(layout, run, done) }
     invariant keyboard.typing.page()
       == page_of(symbols_given(layout, run[..at]), layout.tables.sequences)

@@ -93,10 +93,10 @@ proof fn a_lineage_has_no_circle(lineage: [Int], name: Str, declarations: [Decla
   require names_differ(declarations), is_lineage(lineage, name, declarations)
   claim has_no_repeats(lineage)
 
-  // A layout that was in it twice would have two lineages, of different lengths.
   prove every i in 0..lineage.size {
     every j in 0..i { lineage[i] != lineage[j] }
   } by {
+    // A layout that was in it twice would have two lineages, of different lengths.
     there_is_one_lineage(lineage[i..], lineage[j..], declarations[lineage[i]].name, declarations)
   }
 }
