@@ -319,6 +319,11 @@ fn Draft.apply(edit self, statement: Statement) {
     :pair(pair) => {
       unpair(edit @pairs, pair.small)
       unpair(edit @pairs, pair.capital)
+
+      // The pairs that are left are whole, and have neither letter.
+      prove is_under_both_letters(@pairs)
+        and not @pairs.has(pair.small)
+        and not @pairs.has(pair.capital)
       @pairs[pair.small] = pair
       @pairs[pair.capital] = pair
     }
